@@ -1,0 +1,44 @@
+// Times of day and lengths of time, in whole minutes.
+
+const minutes_per_day = 24 * 60
+
+// A day's service may run past midnight, so it can end as late as 47:59.
+pub const last_minute = 2 * minutes_per_day - 1
+
+// Minutes after the midnight at which the day begins.
+pub type Time = Int where 0 <= it <= last_minute
+
+pub type Minutes = Int where 0 <= it <= last_minute, "must be from 0 to 2879 minutes"
+
+// The gap between one departure and the next.
+pub type Interval = Int where 1 <= it <= last_minute
+
+// Reads a time such as 9:10 or 09:10. Ten past the following midnight is 24:10.
+pub fn parse(text: Str) -> Time? {
+  (hour_digits, some(minute_digits)) = text.cut(':') else return none
+  if hour_digits.size > 2 or minute_digits.size != 2 { return none }
+  hour = try hour_digits.parse_digits(10)
+  minute = try minute_digits.parse_digits(10)
+  if minute >= 60 { return none }
+  Time.of(hour * 60 + minute)
+}
+
+// Shows a time as a passenger's watch would.
+pub fn show(time: Time) -> Text {
+  on_watch = "{time % minutes_per_day / 60}:{(time % 60).zero_pad(2)}"
+  if time < minutes_per_day { on_watch } else { "{on_watch} (next day)" }
+}
+
+expect parse("09:10") == 550
+expect parse("47:59") == last_minute
+expect show(0) == "0:00"
+expect show(1439) == "23:59"
+expect show(1440) == "0:00 (next day)"
+
+test "anything but H:MM within two days is refused" {
+  expect parse(each("", "9", "9:1", "9:100", ":10", "9:60", "48:00", "-1:00", "9.10")) is none
+}
+
+test "a time before midnight reads back as it's shown" {
+  for time in 0..minutes_per_day { expect parse(show(time)) == time }
+}
