@@ -32,10 +32,11 @@ fn Schedule.add(edit self, time: Time) {
   @departures.push(time)
 }
 
+pub fn Spell.end(self) -> Time { @parts.last()?.until else @first }
+
 // Returns the interval of the part of the day that a departure leaves in, or none if the spell ends
 // before another departure is due.
 fn Spell.interval_after(self, departure: Time) -> Interval? {
-  end = (try @parts.last()).until
   interval = (try @parts.first_where(part => departure < part.until)).interval
-  if departure + interval <= end { interval } else { none }
+  if departure + interval <= @end() { interval } else { none }
 }

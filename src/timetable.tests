@@ -1,0 +1,72 @@
+import tasks
+
+const sample = """
+  # A comment
+  route Bus #12
+    vehicle bus
+    first 6:00
+    every 10 until 6:20
+    every 30 until 7:00
+    then 24:05
+
+  route Ferry
+    first 06:45
+  """
+
+fn mistake_in(input: [u8]) -> Text {
+  _ = parse(input) catch e { return "{e.line}: {e.message}" }
+  "no mistake"
+}
+
+test "routes are read in order" {
+  [bus, ferry] = parse(sample).routes.values() else panic("expected two routes")
+  expect (bus.name, bus.vehicle) == ("Bus #12", "bus")
+  expect bus.schedule.departures == [360, 370, 380, 410, 1445]
+  expect (ferry.name, ferry.vehicle) == ("Ferry", "departure")
+  expect ferry.schedule.departures == [405]
+}
+
+test "spacing, line endings and a byte order mark make no difference" {
+  loose = "\u{feff}" + sample.replace(" ", " \t").replace("\n", " \r\n")
+  expect parse(loose) == parse(sample)
+}
+
+test "a mistake in a route is refused with its line" {
+  expect mistake_in("first 6:00") == "1: expected `route NAME`"
+  expect mistake_in(['\n', 0xff]) == "2: the line isn't UTF-8"
+  expect mistake_in("route") == "1: the route needs a name"
+  expect mistake_in("route A\u{1b}") == "1: there's a control character in this line"
+  expect mistake_in("\nroute A") == "2: a `first` line is missing below this one"
+  expect mistake_in("route A\nfirst 6") == "2: expected a time from 0:00 to 47:59, but found `6`"
+  expect mistake_in("route A\nthen 7:00\nfirst 6:00") == "2: `first` has to come before this line"
+}
+
+test "a mistake after the first departure is refused with its line" {
+  (line, message) = each(
+    ("first 7:00", "`first` is given twice"),
+    ("vehicle", "expected a word such as bus or ferry"),
+    ("last 7:00", "expected one of vehicle, first, every, then, but found `last`"),
+    ("every 10", "expected `every MINUTES until TIME`"),
+    ("every 0 until 7:00", "expected minutes from 1 to 2879, but found `0`"),
+    ("every -5 until 7:00", "expected minutes from 1 to 2879, but found `-5`"),
+    ("every 5 until 0:30", "0:30 isn't later than 6:00 (past midnight, 0:10 is 24:10)"),
+    ("then 6:00", "6:00 isn't later than 6:00 (past midnight, 0:10 is 24:10)"),
+    ("route A\nfirst 7:00", "there's already a route named A"),
+  )
+
+  expect mistake_in("route A\nfirst 6:00\n{line}") == "3: {message}"
+}
+
+test "service can't start afresh inside a part of the day" {
+  expect mistake_in("route A\nfirst 6:00\nevery 60 until 8:30\nthen 8:15").starts_with("4: 8:15 is")
+}
+
+test "damaged input is read or refused, without a panic or a hang" (at: u16, new_byte: u8?) {
+  var input = copy sample.bytes
+  index = Int(at) % input.size
+  if new_byte is some(byte) { input[index] = byte } else { input.truncate(index) }
+  _ = tasks.isolated(
+    limits: tasks.Limits { cpu: :total(1s), memory: 1 << 28 },
+    () => mistake_in(input),
+  )
+}
