@@ -1,7 +1,7 @@
 // The listings with which desk staff can check a timetable.
 import ./clock
 import ./layout
-import ./timetable { Route }
+import ./schedule { Route }
 
 pub fn departures(route: Route) -> Text {
   times = route.schedule.departures.map(time => clock.show(time))

@@ -1,6 +1,9 @@
 // Works out a route's departures from its first departure and its intervals.
 import ./clock { Interval, Time }
 
+// `vehicle` is what a card calls one departure, such as "bus" or "ferry".
+pub data Route { name: Text, vehicle: Text, schedule: Schedule }
+
 // A part of the day. It begins where the one before it ends.
 pub data Part { interval: Interval, until: Time }
 

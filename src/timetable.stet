@@ -1,23 +1,22 @@
 // Reads a timetable file. README.md describes the format.
 import unicode
-import ./clock { Interval, Time }
-import ./schedule { Part, Schedule, Spell }
+import ./clock { Interval, Minutes, Time }
+import ./schedule { Part, Route, Schedule, Spell }
+import ./transfer { Transfer }
 
-// `vehicle` is what a card calls one departure, such as "bus" or "ferry".
-pub data Route { name: Text, vehicle: Text, schedule: Schedule }
-
-pub data Timetable { routes: Map<Text, Route> }
+pub data Timetable { routes: Map<Text, Route>, transfers: List<Transfer> }
 
 pub data Mistake { line: Int, message: Text }
 
 type Line { number: Int, keyword: Text, value: Text }
 
-// A heading, such as `route Ferry`, and the lines below it.
+// A heading, such as `route Ferry` or `connect Bus -> Ferry`, and the lines below it.
 type Section { heading: Line, lines: List<Line> = [] }
 
 pub fn parse(input: [u8]) -> Timetable {
+  all = sections(input)
   var routes = Map<Text, Route>()
-  for section in sections(input) {
+  for section in all.filter(section => section.heading.keyword == "route") {
     route = section.route()
     if routes.has(route.name) {
       fail section.heading.mistake("there's already a route named {route.name}")
@@ -26,7 +25,8 @@ pub fn parse(input: [u8]) -> Timetable {
     routes[route.name] = route
   }
 
-  Timetable { routes }
+  connections = all.filter(section => section.heading.keyword == "connect")
+  Timetable { transfers: connections.map(section => section.transfer(routes)), routes }
 }
 
 fn sections(input: [u8]) -> List<Section> {
@@ -42,10 +42,10 @@ fn sections(input: [u8]) -> List<Section> {
       fail line.mistake("there's a control character in this line")
     }
 
-    if keyword == "route" {
+    if keyword == "route" or keyword == "connect" {
       found.push(Section { heading: line })
     } else {
-      edit section = found.last() else fail line.mistake("expected `route NAME`")
+      edit section = found.last() else fail line.mistake("expected `route` or `connect`")
       section.lines.push(line)
     }
   }
@@ -56,6 +56,7 @@ fn sections(input: [u8]) -> List<Section> {
 fn Section.route(self) -> Route {
   name = @heading.value
   if name.is_empty() { fail @heading.mistake("the route needs a name") }
+  if name.contains("->") { fail @heading.mistake("a route's name can't contain ->") }
   @allow_only(["vehicle", "first", "every", "then"])
 
   vehicle = @single("vehicle")
@@ -87,6 +88,21 @@ fn Section.spells(self) -> List<Spell> {
   spells
 }
 
+fn Section.transfer(self, routes: Map<Text, Route>) -> Transfer {
+  (from, some(to)) =
+    @heading.value.cut_text("->") else fail @heading.mistake("expected `connect ROUTE -> ROUTE`")
+  @allow_only(["ride", "walk", "margin"])
+
+  // None of these has a default, so that a forgotten line can't shorten anyone's transfer.
+  Transfer {
+    feeder: @heading.route_named(from.trim(), routes),
+    onward: @heading.route_named(to.trim(), routes),
+    ride: @required("ride").minutes(),
+    walk: @required("walk").minutes(),
+    margin: @required("margin").minutes(),
+  }
+}
+
 fn Section.allow_only(self, keywords: [Str]) {
   for line in @lines {
     if not keywords.has(line.keyword) {
@@ -108,6 +124,10 @@ fn Section.required(self, keyword: Str) -> Line {
 
 fn Line.mistake(self, message: Str) -> Mistake { Mistake { line: @number, message } }
 
+fn Line.route_named(self, name: Str, routes: Map<Text, Route>) -> Route {
+  routes.get(name) else fail @mistake("there's no route named `{name}`")
+}
+
 fn Line.time(self, word: Str) -> Time {
   clock.parse(word) else fail @mistake("expected a time from 0:00 to 47:59, but found `{word}`")
 }
@@ -127,4 +147,12 @@ fn Line.interval(self, word: Str) -> Interval {
   }
 
   fail @mistake("expected minutes from 1 to {clock.last_minute}, but found `{word}`")
+}
+
+fn Line.minutes(self) -> Minutes {
+  if @value.parse_digits(10) is some(number) and Minutes.of(number) is some(minutes) {
+    return minutes
+  }
+
+  fail @mistake("expected minutes from 0 to {clock.last_minute}, but found `{@value}`")
 }

@@ -9,6 +9,11 @@ const sample = """
     every 30 until 7:00
     then 24:05
 
+  connect Bus #12 -> Ferry
+    walk 4
+    ride 14
+    margin 2
+
   route Ferry
     first 06:45
   """
@@ -26,15 +31,22 @@ test "routes are read in order" {
   expect ferry.schedule.departures == [405]
 }
 
+test "a connection may come before its routes" {
+  [only] = parse(sample).transfers else panic("expected one connection")
+  expect (only.feeder.name, only.onward.name) == ("Bus #12", "Ferry")
+  expect (only.ride, only.walk, only.margin) == (14, 4, 2)
+}
+
 test "spacing, line endings and a byte order mark make no difference" {
   loose = "\u{feff}" + sample.replace(" ", " \t").replace("\n", " \r\n")
   expect parse(loose) == parse(sample)
 }
 
 test "a mistake in a route is refused with its line" {
-  expect mistake_in("first 6:00") == "1: expected `route NAME`"
+  expect mistake_in("first 6:00") == "1: expected `route` or `connect`"
   expect mistake_in(['\n', 0xff]) == "2: the line isn't UTF-8"
   expect mistake_in("route") == "1: the route needs a name"
+  expect mistake_in("route A->B") == "1: a route's name can't contain ->"
   expect mistake_in("route A\u{1b}") == "1: there's a control character in this line"
   expect mistake_in("\nroute A") == "2: a `first` line is missing below this one"
   expect mistake_in("route A\nfirst 6") == "2: expected a time from 0:00 to 47:59, but found `6`"
@@ -59,6 +71,23 @@ test "a mistake after the first departure is refused with its line" {
 
 test "service can't start afresh inside a part of the day" {
   expect mistake_in("route A\nfirst 6:00\nevery 60 until 8:30\nthen 8:15").starts_with("4: 8:15 is")
+}
+
+test "a mistake in a connection is refused with its line" {
+  (from, to, mistake) = each(
+    ("-> Ferry", "to Ferry", "9: expected `connect ROUTE -> ROUTE`"),
+    ("-> Ferry", "-> Boat", "9: there's no route named `Boat`"),
+    ("walk 4", "", "9: a `walk` line is missing below this one"),
+    ("ride 14", "", "9: a `ride` line is missing below this one"),
+    ("margin 2", "", "9: a `margin` line is missing below this one"),
+    ("walk 4", "walk -4", "10: expected minutes from 0 to 2879, but found `-4`"),
+    ("walk 4", "walk 4.5", "10: expected minutes from 0 to 2879, but found `4.5`"),
+    ("walk 4", "walk 2880", "10: expected minutes from 0 to 2879, but found `2880`"),
+    ("margin 2", "walk 1", "12: `walk` is given twice"),
+    ("margin 2", "first 6:00", "12: expected one of ride, walk, margin, but found `first`"),
+  )
+
+  expect mistake_in(sample.replace(from, to)) == mistake
 }
 
 test "damaged input is read or refused, without a panic or a hang" (at: u16, new_byte: u8?) {

@@ -1,0 +1,54 @@
+// Works out which onward departure a passenger catches, and how long they wait for it.
+import ./clock { Minutes, Time }
+import ./schedule { Route }
+
+// A passenger rides the feeder, walks to the onward route's stop, and has to be there at least
+// `margin` minutes early.
+pub data Transfer { feeder: Route, onward: Route, ride: Minutes, walk: Minutes, margin: Minutes }
+
+// `wait` runs from the end of the walk to the onward departure, so it includes the margin.
+pub data Trip { leaves: Time, catches: Time, wait: Minutes }
+
+// The terms in which the rules are claimed. The code doesn't use them.
+pub spec fn Transfer.time_to_spare(self, leaves: Int, catches: Int) -> Int {
+  catches - (leaves + @ride + @walk)
+}
+
+pub spec fn Transfer.is_workable(self, leaves: Int) -> Bool {
+  any catches in @onward.schedule.departures { @time_to_spare(leaves, catches) >= @margin }
+}
+
+// The trip is to a real departure, leaves the whole walk and margin, and states its true wait.
+pub spec fn Transfer.is_safe(self, trip: Trip) -> Bool {
+  @onward.schedule.departures.has(trip.catches)
+    and trip.leaves + @ride + @walk + @margin <= trip.catches
+    and trip.wait == @time_to_spare(trip.leaves, trip.catches)
+}
+
+// Returns the trip to the earliest onward departure that can be caught safely.
+pub fn Transfer.trip(self, leaves: Time) -> Trip? {
+  claim (result is not none) == @is_workable(leaves)
+  claim if result is some(trip) { trip.leaves == leaves and @is_safe(trip) }
+  claim if result is some(trip) {
+    every other in @onward.schedule.departures {
+      if @time_to_spare(leaves, other) >= @margin { trip.catches <= other }
+    }
+  }
+
+  at_stop = leaves + @ride + @walk
+  catches = try @onward.schedule.departures.first_where(time => time >= at_stop + @margin)
+  Trip { leaves, catches, wait: catches - at_stop }
+}
+
+// Returns the last workable connection of the day, however long its wait.
+pub fn Transfer.last_trip(self) -> Trip? {
+  claim if result is some(trip) {
+    @feeder.schedule.departures.has(trip.leaves) and @is_safe(trip)
+  }
+
+  claim every leaves in @feeder.schedule.departures {
+    if @is_workable(leaves) { result is some(trip) and leaves <= trip.leaves }
+  }
+
+  @trip(try @feeder.schedule.departures.last_where(leaves => @trip(leaves) is not none))
+}
