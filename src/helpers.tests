@@ -15,3 +15,76 @@ pub fn bus_to_ferry(
   parsed = timetable.parse(text.replace("; ", "\n")) catch e { panic("{e.message}") }
   parsed.transfers[0]
 }
+
+// The rest generates whole days of service, and works out their answers the slow way.
+
+// Most of these share factors, as real intervals do, and two of them don't.
+table Frequency | minutes: Int {
+  ten           | 10
+  thirty        | 30
+  twenty        | 20
+  fifteen       | 15
+  hourly        | 60
+  five          | 5
+  twelve        | 12
+  forty         | 40
+  seven         | 7
+  one           | 1
+}
+
+type HalfHours = Int where 0 <= it <= 8
+type Few = Int where 0 <= it <= 20
+type Start = Int where 0 <= it <= 90
+type Ending = carries_on | takes_a_break(Start)
+
+type DayPart { frequency: Frequency, half_hours: HalfHours, odd_minutes: Few, ending: Ending }
+type DayRoute { first: Start, parts: [DayPart; 4] }
+pub type Day { bus: DayRoute, ferry: DayRoute, pub ride: Few, pub walk: Few, pub margin: Few }
+
+// Returns the route's lines in a timetable, and its departures, found by watching every minute.
+fn DayRoute.play(self) -> (Text, List<Int>) {
+  var now = 6 * 60 + @first, lines = "first {written(now)}", due = now, departures = List<Int>()
+  for part in @parts {
+    until = now + 1 + part.half_hours * 30 + part.odd_minutes
+    lines.add("; every {part.frequency.minutes} until {written(until)}")
+    while now < until {
+      if now == due {
+        departures.push(now)
+        due += part.frequency.minutes
+      }
+
+      now += 1
+    }
+
+    if part.ending is :takes_a_break(minutes) {
+      if now == due { departures.push(now) }
+      now += 1 + minutes
+      due = now
+      lines.add("; then {written(now)}")
+    }
+  }
+
+  if now == due { departures.push(now) }
+  (lines, departures)
+}
+
+fn written(time: Int) -> Text { "{time / 60}:{(time % 60).zero_pad(2)}" }
+
+pub fn Day.buses(self) -> List<Int> { @bus.play().1 }
+pub fn Day.ferries(self) -> List<Int> { @ferry.play().1 }
+
+pub fn Day.transfer(self) -> Transfer {
+  bus_to_ferry(@bus.play().0, @ferry.play().0, @ride, @walk, @margin)
+}
+
+// Returns the wait after each bus that connects with a ferry.
+pub fn Day.waits(self) -> Map<Int, Int> {
+  ferries = @ferries()
+  var waits = Map<Int, Int>()
+  for bus in @buses() {
+    spare = ferries.map(ferry => ferry - bus - @ride - @walk)
+    if spare.filter(minutes => minutes >= @margin).min() is some(wait) { waits[bus] = wait }
+  }
+
+  waits
+}

@@ -7,6 +7,7 @@ import ./timetable { Timetable }
 
 // Turns a timetable into advice on connections that a passenger can remember.
 type Command =
+  | cycles(file: cli.FileOrDash)      // show how the waits repeat in each part of the day
   | departures(file: cli.FileOrDash)  // list each route's departures
 
 Command is cli.Cli
@@ -25,6 +26,7 @@ fn read_timetable(file: cli.FileOrDash) -> Timetable {
 
 fn run(command: Command) {
   pages = match command {
+    :cycles(file) => read_timetable(file).transfers.map(transfer => reports.cycles(transfer))
     :departures(file) => read_timetable(file).routes.map((_, route) => reports.departures(route))
   }
 

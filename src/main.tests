@@ -10,6 +10,10 @@ const small = """
     vehicle ferry
     first 9:30
     every 30 until 11:00
+  connect Bus -> Ferry
+    ride 14
+    walk 4
+    margin 3
   """
 
 fn with_tool(scene: fn()) {
@@ -37,6 +41,35 @@ test "departures lists each route, from a file or standard input" with scenarios
   with_tool(() => {
     expect run_command("departures small") == printed(expected)
     expect run_command("departures -", input: small) == printed(expected)
+  })
+}
+
+test "cycles gives each stretch's cycle and waits" with scenarios {
+  expected = """
+    Bus to Ferry
+    ============
+    9:00 to 10:30: Bus every 10 minutes, Ferry every 30
+      The cycle is 30 minutes (3 departures). Waits: 12, 32, 22.
+    10:40 to 10:50: too late for Ferry
+    """
+
+  short = """
+    Bus to Ferry
+    ============
+    8:50: outside the regular service
+      No cycle. Waits: 37.
+    9:00 to 10:30: Bus every 10 minutes, Ferry every 25
+      The cycle is 50 minutes (5 departures). Waits: 27, 17, 7, 22, 12.
+    """
+
+  with_tool(() => {
+    expect run_command("cycles small") == printed(expected)
+    other = small.replace("9:00", "8:50").replace("10:50", "10:30").replace("9:30", "9:45")
+    expect run_command("cycles -", input: other.replace("every 30", "every 25")) == printed(short)
+    expect run_command("cycles -", input: small.replace("every 30", "every 45")).stdout
+      .contains("90 minutes (9 departures). Waits: 12, 47, 37,")
+    expect run_command("cycles -", input: small.replace("every 30", "every 29")).stdout
+      .contains("290 minutes (29 departures), but the service changes")
   })
 }
 

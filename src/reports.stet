@@ -1,9 +1,53 @@
 // The listings with which desk staff can check a timetable.
 import ./clock
+import ./cycle { Stretch }
 import ./layout
 import ./schedule { Route }
+import ./transfer { Transfer }
 
 pub fn departures(route: Route) -> Text {
   times = route.schedule.departures.map(time => clock.show(time))
   layout.heading(route.name) + layout.paragraph(times.join(", "))
+}
+
+// Describes the pattern of waits in each stretch of the day.
+pub fn cycles(transfer: Transfer) -> Text {
+  var page = layout.heading(transfer.title())
+  for stretch in cycle.stretches(transfer) {
+    page += layout.paragraph("{span(stretch)}: {service(transfer, stretch)}")
+    if pattern(transfer, stretch) is some(waits) { page += layout.paragraph(waits, indent: 2) }
+  }
+
+  page
+}
+
+fn span(stretch: Stretch) -> Text {
+  match stretch.departures {
+    [first, .., last] => "{clock.show(first)} to {clock.show(last)}"
+    else => clock.show(stretch.departures[0])
+  }
+}
+
+fn service(transfer: Transfer, stretch: Stretch) -> Text {
+  match stretch.service {
+    :steady(feeder, onward) =>
+      "{transfer.feeder.name} every {feeder.interval.with_noun("minute")}, "
+        + "{transfer.onward.name} every {onward.interval}"
+    :irregular => "outside the regular service"
+    :too_late => "too late for {transfer.onward.name}"
+  }
+}
+
+fn pattern(transfer: Transfer, stretch: Stretch) -> Text? {
+  waits = stretch.departures.filter_map(leaves => transfer.trip(leaves)).map(trip => "{trip.wait}")
+  match stretch.service {
+    :steady(feeder, onward) => {
+      count = cycle.length(feeder.interval, onward.interval)
+      length = "{(count * feeder.interval).with_noun("minute")} ({count.with_noun("departure")})"
+      cut_short = if waits.size <= count { ", but the service changes first" } else { "" }
+      "The cycle is {length}{cut_short}. Waits: {waits.first_items(count).join(", ")}."
+    }
+    :irregular => "No cycle. Waits: {waits.join(", ")}."
+    :too_late => none
+  }
 }

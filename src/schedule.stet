@@ -10,7 +10,11 @@ pub data Part { interval: Interval, until: Time }
 // Service without a break. With no parts, it's a single departure.
 pub data Spell { first: Time, parts: List<Part> = [] }
 
-pub type Schedule { pub readonly departures: List<Time> = [] }
+// Two or more evenly spaced departures. Where the interval changes, one run's last departure is the
+// next one's first.
+pub data Run { first: Time, last: Time, interval: Interval }
+
+pub type Schedule { pub readonly departures: List<Time> = [], pub readonly runs: List<Run> = [] }
   // Cards count departures, so they have to be in order and none may be listed twice.
   claim every i in 1..@departures.size { @departures[i - 1] < @departures[i] }
 
@@ -21,6 +25,7 @@ pub fn Schedule.new(spells: [Spell]) -> Schedule {
     var time = spell.first
     schedule.add(time)
     while spell.interval_after(time) is some(interval) {
+      schedule.extend_runs(Run { first: time, last: time + interval, interval })
       time += interval
       schedule.add(time)
     }
@@ -34,6 +39,16 @@ fn Schedule.add(edit self, time: Time) {
 
   @departures.push(time)
 }
+
+fn Schedule.extend_runs(edit self, step: Run) {
+  if edit @runs.last() is some(run) and run.last == step.first and run.interval == step.interval {
+    run.last = step.last
+  } else {
+    @runs.push(step)
+  }
+}
+
+pub fn Run.spans(self, time: Time) -> Bool { @first <= time <= @last }
 
 pub fn Spell.end(self) -> Time { @parts.last()?.until else @first }
 

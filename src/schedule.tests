@@ -31,3 +31,9 @@ test "service starts afresh after a break" {
 test "service can run to the last minute" {
   expect departures(0, [(1, clock.last_minute)]).size == 2880
 }
+
+test "parts with the same interval make one run" {
+  parts = [(10, 20), (10, 40), (30, 80)].map(((interval, until)) => Part { interval, until })
+  expect Schedule([Spell { first: 0, parts }, Spell { first: 100 }]).runs
+    == [Run { first: 0, last: 40, interval: 10 }, Run { first: 40, last: 70, interval: 30 }]
+}

@@ -1,4 +1,5 @@
 import tasks
+import ./helpers { Day }
 
 const sample = """
   # A comment
@@ -35,6 +36,12 @@ test "a connection may come before its routes" {
   [only] = parse(sample).transfers else panic("expected one connection")
   expect (only.feeder.name, only.onward.name) == ("Bus #12", "Ferry")
   expect (only.ride, only.walk, only.margin) == (14, 4, 2)
+}
+
+test "departures match a minute-by-minute model" (day: Day) {
+  read_back = day.transfer()
+  expect read_back.feeder.schedule.departures.map(time => Int(time)) == day.buses()
+  expect read_back.onward.schedule.departures.map(time => Int(time)) == day.ferries()
 }
 
 test "spacing, line endings and a byte order mark make no difference" {

@@ -9,6 +9,8 @@ pub data Transfer { feeder: Route, onward: Route, ride: Minutes, walk: Minutes, 
 // `wait` runs from the end of the walk to the onward departure, so it includes the margin.
 pub data Trip { leaves: Time, catches: Time, wait: Minutes }
 
+pub fn Transfer.title(self) -> Text { "{@feeder.name} to {@onward.name}" }
+
 // The terms in which the rules are claimed. The code doesn't use them.
 pub spec fn Transfer.time_to_spare(self, leaves: Int, catches: Int) -> Int {
   catches - (leaves + @ride + @walk)
