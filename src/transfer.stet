@@ -20,6 +20,12 @@ pub spec fn Transfer.is_workable(self, leaves: Int) -> Bool {
   any catches in @onward.schedule.departures { @time_to_spare(leaves, catches) >= @margin }
 }
 
+pub spec fn Transfer.meets_limit(self, leaves: Int, max_wait: Int) -> Bool {
+  any catches in @onward.schedule.departures {
+    @margin <= @time_to_spare(leaves, catches) <= max_wait
+  }
+}
+
 // The trip is to a real departure, leaves the whole walk and margin, and states its true wait.
 pub spec fn Transfer.is_safe(self, trip: Trip) -> Bool {
   @onward.schedule.departures.has(trip.catches)
@@ -40,6 +46,12 @@ pub fn Transfer.trip(self, leaves: Time) -> Trip? {
   at_stop = leaves + @ride + @walk
   catches = try @onward.schedule.departures.first_where(time => time >= at_stop + @margin)
   Trip { leaves, catches, wait: catches - at_stop }
+}
+
+pub fn Transfer.is_good(self, leaves: Time, max_wait: Minutes) -> Bool {
+  claim result == @meets_limit(leaves, max_wait)
+
+  @trip(leaves) is some(trip) and trip.wait <= max_wait
 }
 
 // Returns the last workable connection of the day, however long its wait.
