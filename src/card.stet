@@ -12,6 +12,23 @@ pub fn Rule.covers(self, at: Size) -> Bool {
   @spans(at) and @pattern[(at - @first) % @pattern.size]
 }
 
+// Whether it's shorter to say which departures of the pattern to avoid than which to take.
+pub fn Rule.is_told_by_gaps(self) -> Bool {
+  gaps = @pattern.count(is_taken => not is_taken)
+  gaps > 0 and @pattern.size - gaps > gaps + 1
+}
+
+// Returns the departures of the first cycle that a passenger is told to take, or else to avoid.
+pub fn Rule.named(self) -> List<Size> {
+  by_gaps = @is_told_by_gaps()
+  var positions = List<Size>()
+  for offset, is_taken in @pattern {
+    if is_taken != by_gaps { positions.push(@first + offset) }
+  }
+
+  positions
+}
+
 pub type Card {
   pub readonly transfer: Transfer,
   pub readonly max_wait: Minutes,

@@ -1,0 +1,95 @@
+// Chooses the rules that leave a passenger the least to remember. A poor choice here can make a
+// card longer, but not wrong, since `Card.new` adds whatever exceptions the rules need.
+import ./card { Card, Rule }
+import ./clock { Interval, Minutes, Time }
+import ./cycle
+import ./transfer { Transfer }
+
+// How hard each thing is to remember. With these, three departures in a pattern make a rule, and
+// two don't. A departure to skip weighs most, since forgetting it means a long wait.
+const rule_effort = 3
+const time_effort = 2
+const skip_effort = 3
+
+// The easiest advice from some departure to the end of the day, and the rule that starts there.
+type Plan { effort: Int = 0, rule: Rule? = none }
+
+pub fn card_for(transfer: Transfer, max_wait: Minutes) -> Card {
+  claim result.transfer == transfer and result.max_wait == max_wait
+  claim result.last == transfer.last_trip()
+
+  Card(transfer, max_wait, easiest_rules(transfer, max_wait))
+}
+
+// Plans backward from the end of the day, so that each plan can build on the later ones.
+fn easiest_rules(transfer: Transfer, max_wait: Minutes) -> List<Rule> {
+  good = transfer.feeder.schedule.departures.map(leaves => transfer.is_good(leaves, max_wait))
+  feeder_gaps = gaps(transfer.feeder.schedule.departures)
+  onward_gaps = Set.of(gaps(transfer.onward.schedule.departures))
+  strides_by_gap = Map.of(Set.of(feeder_gaps).keys(), gap => (gap, strides(gap, onward_gaps)))
+
+  var plans = List.filled(good.size + 1, Plan {})
+  for first in reverse 0..good.size {
+    plans[first].effort = plans[first + 1].effort + if good[first] { time_effort } else { 0 }
+    if not good[first] { continue }
+    gap = feeder_gaps.get(first) else continue
+
+    // "Any bus" can run on through a change of frequency. A rule that counts buses mustn't, or
+    // counting them and going by the clock would disagree.
+    try_rules(edit plans, good, first, 1)
+    last_even =
+      first + (feeder_gaps[first..].find_where(other => other != gap) else feeder_gaps.size - first)
+    for stride in strides_by_gap[gap] {
+      try_rules(edit plans, good[..last_even + 1], first, stride)
+    }
+  }
+
+  var rules = List<Rule>(), at = 0
+  while at < good.size {
+    if plans[at].rule is some(rule) {
+      rules.push(rule)
+      at = rule.last
+    }
+
+    at += 1
+  }
+
+  rules
+}
+
+fn gaps(departures: [Time]) -> List<Interval> {
+  var found = List<Interval>()
+  for at in 1..departures.size { found.push(departures[at] - departures[at - 1]) }
+  found
+}
+
+// Returns the cycles, in departures, that this feeder gap makes with the onward route.
+fn strides(feeder_gap: Interval, onward_gaps: Set<Interval>) -> List<Interval> {
+  Set.of(onward_gaps.map(onward_gap => cycle.length(feeder_gap, onward_gap))).keys().sorted()
+}
+
+// Tries repeating the `stride` departures from `first`, up to each later one, and keeps the result
+// in `plans[first]` if it's easier than what's there.
+fn try_rules(edit plans: List<Plan>, good: [Bool], first: Size, stride: Size) {
+  if first + stride >= good.size { return }
+  rule = Rule { first, last: good.size - 1, pattern: good[first..first + stride] }
+  named = rule.named()
+  var effort = rule_effort + time_effort * (named.size + if rule.is_told_by_gaps() { 1 } else { 0 })
+
+  // It's only a pattern if each departure that it names comes round again.
+  earliest_last = named[named.size - 1] + stride
+  var easiest = plans[first].effort, easiest_last: Size? = none
+  for at in first + stride..good.size {
+    if effort >= easiest { break }
+    if rule.covers(at) != good[at] {
+      effort += if good[at] { time_effort } else { skip_effort }
+    } else if good[at] and at >= earliest_last and effort + plans[at + 1].effort < easiest {
+      easiest = effort + plans[at + 1].effort
+      easiest_last = at
+    }
+  }
+
+  if easiest_last is some(last) {
+    plans[first] = Plan { effort: easiest, rule: Rule { ..rule, last } }
+  }
+}

@@ -1,0 +1,70 @@
+import ./helpers { Day, bus_to_ferry }
+
+// Shows each rule as its first and last positions and its pattern, and then the exceptions.
+fn outline(bus: Str, ferry: Str, max_wait: Minutes) -> Text {
+  made = card_for(bus_to_ferry(bus, ferry), max_wait)
+  rules = made.rules.map(rule => {
+    marks = rule.pattern.map(is_taken => if is_taken { "x" } else { "." })
+    "{rule.first}-{rule.last} {marks.join("")}, "
+  })
+
+  "{rules.join("")}except {made.exceptions}"
+}
+
+const every_ten = "first 9:00; every 10 until 15:00"
+const half_hourly = "first 9:30; every 30 until 15:30"
+
+test "a steady day is one rule" {
+  expect outline(every_ten, half_hourly, 5) == "1-34 x.., except []"
+  expect outline(every_ten, half_hourly, 12) == "0-36 xx., except []"
+  expect outline(every_ten, half_hourly, 22) == "0-36 x, except []"
+}
+
+test "three departures in a pattern make a rule, and two don't" {
+  expect outline(every_ten, "first 9:30; every 30 until 10:30", 5) == "1-7 x.., except []"
+  expect outline(every_ten, "first 9:30; every 30 until 10:00", 5) == "except [1, 4]"
+}
+
+test "one missing or added sailing is an exception" {
+  expect outline(every_ten, "first 9:30; every 30 until 12:00; then 13:00; every 30 until 15:30", 5)
+    == "1-34 x.., except [19]"
+  expect outline(
+    every_ten,
+    "first 9:30; every 30 until 12:00; every 10 until 12:10; then 12:30; every 30 until 15:30",
+    5,
+  ) == "1-34 x.., except [17]"
+}
+
+test "a lasting change of frequency starts a new rule" {
+  expect outline(every_ten, "first 9:30; every 20 until 11:30; every 30 until 15:30", 5)
+    == "1-11 x., 13-34 x.., except []"
+}
+
+test "only \"any bus\" runs on through a change in the bus's frequency" {
+  bus = "first 9:00; every 10 until 11:00; every 30 until 15:00"
+  expect outline(bus, "first 9:20; every 10 until 16:00", 5) == "0-20 x, except []"
+  expect outline(bus, "first 9:20; every 20 until 16:00", 5) == "0-10 x., 12-20 x., except []"
+}
+
+test "a long cycle in which every wait is good is just any bus" {
+  // The waits go 2, 7, 12, 17 and so on, with a cycle of 12 buses.
+  expect outline("first 0:00; every 55 until 24:00", "first 0:20; every 60 until 25:20", 60)
+    == "0-26 x, except []"
+}
+
+test "rules are in order, start and end on good departures, and never add to the effort" (
+  day: Day,
+  max_wait: u8,
+) {
+  made = card_for(day.transfer(), max_wait % 45)
+  buses = day.buses()
+  good = made.expand().map(trip => Int(trip.leaves))
+  var free_from = 0
+  for rule in made.rules {
+    expect free_from <= rule.first < rule.last
+    expect good.has(buses[rule.first]) and good.has(buses[rule.last])
+    free_from = rule.last + 1
+  }
+
+  expect made.rules.sum(rule => rule.named().size) + made.exceptions.size <= good.size
+}
