@@ -11,5 +11,7 @@ pub fn paragraph(text: Str, indent: Size = 0) -> Text {
   lines.map(line => "{" ".repeat(indent)}{line}\n").join("")
 }
 
+pub fn bullet(text: Str) -> Text { "* {paragraph(text, indent: 2).trim_start()}" }
+
 expect heading("Färja") == "Färja\n=====\n"
 expect paragraph("{"a".repeat(68)} b c", indent: 2) == "  {"a".repeat(68)} b\n  c\n"

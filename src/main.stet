@@ -2,15 +2,24 @@
 import cli
 import io
 import system
+import ./clock { Minutes }
+import ./condense
 import ./reports
 import ./timetable { Timetable }
+import ./wording
 
 // Turns a timetable into advice on connections that a passenger can remember.
 type Command =
-  | cycles(file: cli.FileOrDash)      // show how the waits repeat in each part of the day
-  | departures(file: cli.FileOrDash)  // list each route's departures
+  | cards(file: cli.FileOrDash, Limit)  // print a card for each connection
+  | cycles(file: cli.FileOrDash)        // show how the waits repeat in each part of the day
+  | departures(file: cli.FileOrDash)    // list each route's departures
+
+data Limit {
+  max_wait: Minutes = 10,  // the longest wait to recommend, counting the safety margin
+}
 
 Command is cli.Cli
+Limit is cli.Cli { max_wait as "-w --max-wait MINUTES" }
 
 type Failure { exit_code: u8, message: Text }
 
@@ -26,6 +35,8 @@ fn read_timetable(file: cli.FileOrDash) -> Timetable {
 
 fn run(command: Command) {
   pages = match command {
+    :cards(file, limit) => read_timetable(file).transfers
+      .map(transfer => wording.card_text(condense.card_for(transfer, limit.max_wait)))
     :cycles(file) => read_timetable(file).transfers.map(transfer => reports.cycles(transfer))
     :departures(file) => read_timetable(file).routes.map((_, route) => reports.departures(route))
   }

@@ -73,6 +73,26 @@ test "cycles gives each stretch's cycle and waits" with scenarios {
   })
 }
 
+test "cards prints the advice and the last connection" with scenarios {
+  expected = """
+    Bus to Ferry
+    ============
+    Wait at most 12 minutes (ride 14, walk 4, safety margin 3).
+
+    * Take the 9:00 or every third bus after it, up to the 10:30.
+        This repeats every 30 minutes: leave at :00 or :30 past the hour.
+
+    Last connection: the 10:30 bus, for the 11:00 ferry. You wait 12
+    minutes.
+    """
+
+  with_tool(() => {
+    expect run_command("cards small --max-wait 12") == printed(expected)
+    expect run_command("cards small") == run_command("cards small -w 10")
+    expect run_command("cards small --max-wait={each("-1", "2880", "soon")}").exit_code == 2
+  })
+}
+
 test "a bad timetable exits with 1, and a missing one with 2" with scenarios {
   with_tool(() => {
     expect run_command("departures -", input: "\nroute")

@@ -1,0 +1,143 @@
+// Puts a card into a passenger's words.
+import ./card { Card, Rule }
+import ./clock { Time }
+import ./layout
+
+// More times past the hour than this are no help to the memory.
+const max_hour_marks = 4
+
+// A sentence of advice, the notes below it, and the position of the first departure that it's
+// about.
+type Advice { at: Size, sentence: Text, notes: List<Text> = [] }
+
+pub fn card_text(card: Card) -> Text {
+  var body = ""
+  for advice in advice_in_order(card) {
+    body += layout.bullet(advice.sentence)
+    for note in advice.notes { body += layout.paragraph(note, indent: 4) }
+  }
+
+  page(card, body)
+}
+
+// The last connection always has a paragraph of its own, even if the advice covers it.
+fn page(card: Card, body: Str) -> Text {
+  transfer = card.transfer
+  terms = "Wait at most {card.max_wait.with_noun("minute")} "
+    + "(ride {transfer.ride}, walk {transfer.walk}, safety margin {transfer.margin})."
+  opening = layout.heading(transfer.title()) + layout.paragraph(terms)
+  middle = if body.is_empty() { layout.paragraph(nothing_to_take(card)) } else { "{body}" }
+  [opening, middle, layout.paragraph(last_connection(card))].join("\n")
+}
+
+fn nothing_to_take(card: Card) -> Text {
+  reason = if card.max_wait < card.transfer.margin {
+    ", which is less than the safety margin"
+  } else {
+    ""
+  }
+
+  "No {card.transfer.feeder.vehicle} meets that waiting limit{reason}."
+}
+
+fn last_connection(card: Card) -> Text {
+  feeder = card.transfer.feeder.vehicle
+  onward = card.transfer.onward.vehicle
+  trip =
+    card.last else return "Last connection: none. Every {feeder} is too late for the last {onward}."
+  warning = if trip.wait > card.max_wait { ", which is over the limit" } else { "" }
+  "Last connection: the {clock.show(trip.leaves)} {feeder}, for the {clock.show(trip.catches)} {onward}. "
+    + "You wait {trip.wait.with_noun("minute")}{warning}."
+}
+
+// Exceptions go below the rule that they fall within. Those between two rules share a sentence.
+fn advice_in_order(card: Card) -> List<Advice> {
+  var all = card.rules.map(rule => Advice {
+    at: rule.first,
+    sentence: rule_sentence(card, rule),
+    notes: rule_notes(card, rule),
+  })
+
+  apart = card.exceptions.filter(at => not card.rules.any(rule => rule.spans(at)))
+  for group in apart.chunks_by(at => card.rules.count(rule => rule.first < at)) {
+    all.push(Advice { at: group[0], sentence: "Take {one_of(names(card, group))}." })
+  }
+
+  all.sorted_by(advice => advice.at)
+}
+
+fn rule_sentence(card: Card, rule: Rule) -> Text {
+  vehicle = card.transfer.feeder.vehicle
+  any_between = "Take any {vehicle} from {name(card, rule.first)} to {name(card, rule.last)}"
+  if rule.pattern.size == 1 { return "{any_between}." }
+
+  named = names(card, rule.named())
+  them = if named.size == 1 { "it" } else { "each of them" }
+  series = one_of(named + ["every {ordinal(rule.pattern.size)} {vehicle} after {them}"])
+  if rule.is_told_by_gaps() { return "{any_between}, but not {series}." }
+  "Take {series}, up to {name(card, rule.last)}."
+}
+
+fn rule_notes(card: Card, rule: Rule) -> List<Text> {
+  var notes = List<Text>()
+  if rule.pattern.size > 1 { notes.push(by_the_clock(card, rule)) }
+
+  within = card.exceptions.filter(at => rule.spans(at))
+  for at in within.filter(at => rule.covers(at)) { notes.push(skip_note(card, at)) }
+  added = within.filter(at => not rule.covers(at))
+  if not added.is_empty() {
+    notes.push("Exception: you can also take {one_of(names(card, added))}.")
+  }
+
+  notes
+}
+
+fn skip_note(card: Card, at: Size) -> Text {
+  trip = card.transfer.trip(leaves(card, at)) else panic("a rule ends on a workable departure")
+  "Exception: don't take {name(card, at)}. You'd wait {trip.wait.with_noun("minute")} "
+    + "for the {clock.show(trip.catches)} {card.transfer.onward.vehicle}."
+}
+
+// Gives the rule's cycle in minutes, for a passenger who would rather not count departures.
+fn by_the_clock(card: Card, rule: Rule) -> Text {
+  cycle = leaves(card, rule.first + rule.pattern.size) - leaves(card, rule.first)
+  repeats = "This repeats every {cycle.with_noun("minute")}"
+  named = rule.named()
+  span = leaves(card, rule.last) - leaves(card, rule.first)
+  if 60 % cycle != 0 or named.size * (60 / cycle) > max_hour_marks or span < 60 {
+    return "{repeats}."
+  }
+
+  marks =
+    named.flat_map(at => List.filled_by(60 / cycle, turn => (leaves(card, at) + turn * cycle) % 60))
+  verb = if rule.is_told_by_gaps() { "avoid" } else { "leave at" }
+  "{repeats}: {verb} {one_of(marks.sorted().map(minute => ":{minute.zero_pad(2)}"))} past the hour."
+}
+
+fn leaves(card: Card, at: Size) -> Time { card.transfer.feeder.schedule.departures[at] }
+
+fn name(card: Card, at: Size) -> Text { "the {clock.show(leaves(card, at))}" }
+
+fn names(card: Card, positions: [Size]) -> List<Text> { positions.map(at => name(card, at)) }
+
+fn one_of(choices: [Text]) -> Text {
+  last = choices.size - 1
+  if last == 0 { choices[0] } else { "{choices[..last].join(", ")} or {choices[last]}" }
+}
+
+const small_ordinals: List<Text> = [
+  "first", "second", "third", "fourth", "fifth", "sixth", "seventh", "eighth", "ninth", "tenth",
+]
+
+fn ordinal(number: Int) -> Text {
+  if small_ordinals.get(number - 1) is some(word) { return word }
+  suffix = match (number / 10 % 10, number % 10) {
+    (1, _) => "th"
+    (_, 1) => "st"
+    (_, 2) => "nd"
+    (_, 3) => "rd"
+    else => "th"
+  }
+
+  "{number}{suffix}"
+}

@@ -1,0 +1,56 @@
+import ./condense
+import ./helpers { bus_to_ferry }
+
+// Returns the card without its line breaks.
+fn said(bus: Str, ferry: Str, max_wait: clock.Minutes) -> Text {
+  card_text(condense.card_for(bus_to_ferry(bus, ferry), max_wait)).words().list().join(" ")
+}
+
+const every_ten = "first 9:00; every 10 until 15:00"
+const half_hourly = "first 9:30; every 30 until 15:30"
+
+test "each form of rule" {
+  expect said(every_ten, half_hourly, 5)
+    .contains("* Take the 9:10 or every third bus after it, up to the 14:40.")
+  expect said(every_ten, half_hourly, 12)
+    .contains("* Take the 9:00, the 9:10 or every third bus after each of them, up to the 15:00.")
+  expect said(every_ten, half_hourly, 22)
+    .contains("* Take any bus from the 9:00 to the 15:00. Last")
+  expect said(every_ten, "first 9:30; every 60 until 15:30", 45).contains(
+    "* Take any bus from the 9:00 to the 15:00, but not the 9:20 or every sixth bus after it. "
+      + "This repeats every 60 minutes: avoid :20 past the hour."
+  )
+}
+
+test "exceptions follow their rule" {
+  ferry = "first 9:30; every 30 until 11:00; then 11:10; then 12:00; every 30 until 15:30"
+  expect said(every_ten, ferry, 5).contains(
+    "past the hour. Exception: don't take the 11:10. You'd wait 32 minutes for the 12:00 ferry. "
+      + "Exception: you can also take the 10:50. Last"
+  )
+}
+
+test "departures outside any rule are listed in their place" {
+  ferry = "first 9:20; then 10:30; every 30 until 12:00; then 14:10; then 15:20"
+  text = said(every_ten, ferry, 5)
+  expect text.contains("* Take the 9:00. * Take the 10:10 or every third bus")
+  expect text.contains("* Take the 13:50 or the 15:00. Last")
+}
+
+test "the last connection is stated even when nothing meets the limit" {
+  expect said("first 23:50", "first 24:40", 1).ends_with(
+    "No bus meets that waiting limit, which is less than the safety margin. Last connection: the "
+      + "23:50 bus, for the 0:40 (next day) ferry. You wait 32 minutes, which is over the limit."
+  )
+}
+
+test "a card says so if there's no connection at all" {
+  expect said("first 9:00", "first 9:19", 10).ends_with(
+    "No bus meets that waiting limit. Last connection: none. Every bus is too late for the last ferry."
+  )
+}
+
+test "ordinals" {
+  expect [2, 10, 11, 12, 13, 21, 22, 23, 30, 111].map(number => ordinal(number)).join(" ")
+    == "second tenth 11th 12th 13th 21st 22nd 23rd 30th 111th"
+}
