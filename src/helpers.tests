@@ -77,14 +77,15 @@ pub fn Day.transfer(self) -> Transfer {
   bus_to_ferry(@bus.play().0, @ferry.play().0, @ride, @walk, @margin)
 }
 
+pub fn Day.waits(self) -> Map<Int, Int> { waits(@buses(), @ferries(), @ride + @walk, @margin) }
+
 // Returns the wait after each bus that connects with a ferry.
-pub fn Day.waits(self) -> Map<Int, Int> {
-  ferries = @ferries()
-  var waits = Map<Int, Int>()
-  for bus in @buses() {
-    spare = ferries.map(ferry => ferry - bus - @ride - @walk)
-    if spare.filter(minutes => minutes >= @margin).min() is some(wait) { waits[bus] = wait }
+pub fn waits(buses: [Int], ferries: [Int], ride_and_walk: Int, margin: Int) -> Map<Int, Int> {
+  var found = Map<Int, Int>()
+  for bus in buses {
+    spare = ferries.map(ferry => ferry - bus - ride_and_walk)
+    if spare.filter(minutes => minutes >= margin).min() is some(wait) { found[bus] = wait }
   }
 
-  waits
+  found
 }
