@@ -2,6 +2,7 @@
 import cli
 import io
 import system
+import ./card { Card }
 import ./clock { Minutes }
 import ./condense
 import ./reports
@@ -10,9 +11,10 @@ import ./wording
 
 // Turns a timetable into advice on connections that a passenger can remember.
 type Command =
-  | cards(file: cli.FileOrDash, Limit)  // print a card for each connection
-  | cycles(file: cli.FileOrDash)        // show how the waits repeat in each part of the day
-  | departures(file: cli.FileOrDash)    // list each route's departures
+  | cards(file: cli.FileOrDash, Limit)   // print a card for each connection
+  | expand(file: cli.FileOrDash, Limit)  // list each departure that the cards recommend
+  | cycles(file: cli.FileOrDash)         // show how the waits repeat in each part of the day
+  | departures(file: cli.FileOrDash)     // list each route's departures
 
 data Limit {
   max_wait: Minutes = 10,  // the longest wait to recommend, counting the safety margin
@@ -33,10 +35,14 @@ fn read_timetable(file: cli.FileOrDash) -> Timetable {
   }
 }
 
+fn read_cards(file: cli.FileOrDash, limit: Limit) -> List<Card> {
+  read_timetable(file).transfers.map(transfer => condense.card_for(transfer, limit.max_wait))
+}
+
 fn run(command: Command) {
   pages = match command {
-    :cards(file, limit) => read_timetable(file).transfers
-      .map(transfer => wording.card_text(condense.card_for(transfer, limit.max_wait)))
+    :cards(file, limit) => read_cards(file, limit).map(card => wording.card_text(card))
+    :expand(file, limit) => read_cards(file, limit).map(card => wording.expanded_text(card))
     :cycles(file) => read_timetable(file).transfers.map(transfer => reports.cycles(transfer))
     :departures(file) => read_timetable(file).routes.map((_, route) => reports.departures(route))
   }

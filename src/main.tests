@@ -93,6 +93,28 @@ test "cards prints the advice and the last connection" with scenarios {
   })
 }
 
+test "expand lists each departure on the card" with scenarios {
+  expected = """
+    Bus to Ferry
+    ============
+    Wait at most 12 minutes (ride 14, walk 4, safety margin 3).
+
+      Bus  Get off  End of walk  Ferry  Wait
+     9:00     9:14         9:18   9:30    12
+     9:30     9:44         9:48  10:00    12
+    10:00    10:14        10:18  10:30    12
+    10:30    10:44        10:48  11:00    12
+
+    Last connection: the 10:30 bus, for the 11:00 ferry. You wait 12
+    minutes.
+    """
+
+  with_tool(() => {
+    expect run_command("expand small -w 12") == printed(expected)
+    expect run_command("expand small -w 11").stdout.contains("\nNo bus meets that waiting limit.\n")
+  })
+}
+
 test "a bad timetable exits with 1, and a missing one with 2" with scenarios {
   with_tool(() => {
     expect run_command("departures -", input: "\nroute")

@@ -1,4 +1,5 @@
 // Puts a card into a passenger's words.
+import unicode
 import ./card { Card, Rule }
 import ./clock { Time }
 import ./layout
@@ -18,6 +19,24 @@ pub fn card_text(card: Card) -> Text {
   }
 
   page(card, body)
+}
+
+// The same card, with a row for each departure that it recommends.
+pub fn expanded_text(card: Card) -> Text {
+  trips = card.expand()
+  if trips.is_empty() { return page(card, "") }
+
+  transfer = card.transfer
+  var rows: List<List<Text>> = [
+    [transfer.feeder.name, "Get off", "End of walk", transfer.onward.name, "Wait"],
+  ]
+  for trip in trips {
+    gets_off = trip.leaves + transfer.ride
+    times: List<Time> = [trip.leaves, gets_off, gets_off + transfer.walk, trip.catches]
+    rows.push(times.map(time => clock.show(time)) + ["{trip.wait}"])
+  }
+
+  page(card, unicode.format_table(rows, [:right; 5]))
 }
 
 // The last connection always has a paragraph of its own, even if the advice covers it.
