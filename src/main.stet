@@ -2,26 +2,40 @@
 import cli
 import io
 import system
+import unicode
 import ./card { Card }
 import ./clock { Minutes }
 import ./condense
 import ./reports
 import ./timetable { Timetable }
+import ./transfer { Transfer }
 import ./wording
 
 // Turns a timetable into advice on connections that a passenger can remember.
 type Command =
-  | cards(file: cli.FileOrDash, Limit)   // print a card for each connection
-  | expand(file: cli.FileOrDash, Limit)  // list each departure that the cards recommend
-  | cycles(file: cli.FileOrDash)         // show how the waits repeat in each part of the day
-  | departures(file: cli.FileOrDash)     // list each route's departures
+  | cards(file: cli.FileOrDash, CardOptions)   // print a card for each connection
+  | expand(file: cli.FileOrDash, CardOptions)  // list each departure that the cards recommend
+  | cycles(file: cli.FileOrDash, Choice)       // show how the waits repeat in each part of the day
+  | departures(file: cli.FileOrDash)           // list each route's departures
 
-data Limit {
+data CardOptions {
   max_wait: Minutes = 10,  // the longest wait to recommend, counting the safety margin
+  from: Text?,             // only connections from this route
+  to: Text?,               // only connections to this route
+}
+
+data Choice {
+  from: Text?,  // only connections from this route
+  to: Text?,    // only connections to this route
 }
 
 Command is cli.Cli
-Limit is cli.Cli { max_wait as "-w --max-wait MINUTES" }
+
+CardOptions is cli.Cli {
+  max_wait as "-w --max-wait MINUTES", from as "--from ROUTE", to as "--to ROUTE"
+}
+
+Choice is cli.Cli { from as "--from ROUTE", to as "--to ROUTE" }
 
 type Failure { exit_code: u8, message: Text }
 
@@ -35,15 +49,38 @@ fn read_timetable(file: cli.FileOrDash) -> Timetable {
   }
 }
 
-fn read_cards(file: cli.FileOrDash, limit: Limit) -> List<Card> {
-  read_timetable(file).transfers.map(transfer => condense.card_for(transfer, limit.max_wait))
+fn read_transfers(file: cli.FileOrDash, choice: Choice) -> List<Transfer> {
+  all = read_timetable(file).transfers
+  if all.is_empty() {
+    fail Failure { exit_code: 1, message: "{file.text()} has no `connect` line" }
+  }
+
+  chosen = all.filter(
+    transfer => is_wanted(transfer.feeder.name, choice.from)
+      and is_wanted(transfer.onward.name, choice.to)
+  )
+  if chosen.is_empty() {
+    titles = all.map(transfer => transfer.title()).join("; ")
+    fail Failure { exit_code: 2, message: "no such connection. {file.text()} has: {titles}" }
+  }
+
+  chosen
+}
+
+fn is_wanted(name: Str, wanted: Text?) -> Bool {
+  unicode.name_key(name) == unicode.name_key(wanted else return true)
+}
+
+fn read_cards(file: cli.FileOrDash, options: CardOptions) -> List<Card> {
+  read_transfers(file, Choice { from: options.from, to: options.to })
+    .map(transfer => condense.card_for(transfer, options.max_wait))
 }
 
 fn run(command: Command) {
   pages = match command {
-    :cards(file, limit) => read_cards(file, limit).map(card => wording.card_text(card))
-    :expand(file, limit) => read_cards(file, limit).map(card => wording.expanded_text(card))
-    :cycles(file) => read_timetable(file).transfers.map(transfer => reports.cycles(transfer))
+    :cards(file, options) => read_cards(file, options).map(card => wording.card_text(card))
+    :expand(file, options) => read_cards(file, options).map(card => wording.expanded_text(card))
+    :cycles(file, choice) => read_transfers(file, choice).map(transfer => reports.cycles(transfer))
     :departures(file) => read_timetable(file).routes.map((_, route) => reports.departures(route))
   }
 

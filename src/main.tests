@@ -115,6 +115,21 @@ test "expand lists each departure on the card" with scenarios {
   })
 }
 
+test "--from and --to choose connections, whatever their case" with scenarios {
+  command = each("cards", "expand", "cycles")
+  both = small + "\nconnect Ferry -> Bus\nride 20\nwalk 4\nmargin 3"
+  with_tool(() => {
+    there = run_command("{command} - --from bus", input: both)
+    back = run_command("{command} - --to BUS", input: both)
+    expect there == run_command("{command} small")
+    expect back.stdout.starts_with("Ferry to Bus\n")
+    expect run_command("{command} -", input: both).stdout == "{there.stdout}\n{back.stdout}"
+    expect run_command("{command} - --from Bus --to Bus", input: both)
+      == refused(2, "no such connection. - has: Bus to Ferry; Ferry to Bus")
+    expect run_command("{command} -", input: "") == refused(1, "- has no `connect` line")
+  })
+}
+
 test "a bad timetable exits with 1, and a missing one with 2" with scenarios {
   with_tool(() => {
     expect run_command("departures -", input: "\nroute")
