@@ -44,7 +44,12 @@ fn pattern(transfer: Transfer, stretch: Stretch) -> Text? {
     :steady(feeder, onward) => {
       count = cycle.length(feeder.interval, onward.interval)
       length = "{(count * feeder.interval).with_noun("minute")} ({count.with_noun("departure")})"
-      cut_short = if waits.size <= count { ", but the service changes first" } else { "" }
+      cut_short = if waits.size <= count {
+        ", but the service changes before it repeats"
+      } else {
+        ""
+      }
+
       "The cycle is {length}{cut_short}. Waits: {waits.first_items(count).join(", ")}."
     }
     :irregular => "No cycle. Waits: {waits.join(", ")}."
