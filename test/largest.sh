@@ -1,0 +1,32 @@
+#!/bin/sh
+# Runs each command on the fullest day that a timetable can describe: a bus every minute for 48
+# hours, and a ferry with as many different intervals as will fit.
+set -eu
+
+{
+  printf 'route Bus\nvehicle bus\nfirst 0:00\nevery 1 until 47:59\nroute Ferry\nfirst 0:00\n'
+  until=0
+  for interval in $(seq 1 75); do
+    until=$((until + interval))
+    printf 'every %d until %d:%02d\n' $interval $((until / 60)) $((until % 60))
+  done
+  printf 'connect Bus -> Ferry\nride 0\nwalk 0\nmargin 0\n'
+} > full
+
+expect_count() {
+  [ "$1" -eq "$2" ] || { echo "$3: expected $2, but got $1"; exit 1; }
+}
+
+"$PROGRAM" departures full > out
+expect_count "$(grep -o ':' out | wc -l)" $((2880 + 76)) departures
+
+# Each of the ferry's intervals has its own stretch.
+"$PROGRAM" cycles full > out
+expect_count "$(grep -c 'The cycle is' out)" 75 cycles
+
+# Each ferry has 21 buses within the limit, or fewer if the ferry before it takes them.
+"$PROGRAM" expand full --max-wait 20 > out
+expect_count "$(grep -c '^ *[0-9].*:.*:.*:.*:' out)" $((1 + 210 + 55 * 21)) 'expanded rows'
+
+"$PROGRAM" cards full --max-wait 20 > out
+grep -qF 'Last connection: the 23:30 (next day) bus' out
