@@ -86,6 +86,8 @@ pub fn Card.expand(self) -> List<Trip> {
     }
   }
 
+  claim never panics
+
   var trips = List<Trip>()
   for at, leaves in @transfer.feeder.schedule.departures {
     if recommends(@rules, @exceptions, at) {
