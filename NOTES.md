@@ -15,3 +15,18 @@
 3. I'm always told the last connection that works, apart from the rest, and no later one works.
 4. The waits really do repeat after the cycle that I'm told, and no sooner.
 5. A timetable that can't be understood is refused, with its line, and no advice is guessed from it.
+
+## Other rules
+- A passenger takes the earliest onward departure that leaves the margin. One that leaves inside the
+  margin counts as missed, and the wait runs to the next.
+- A timetable is one day's service, and doesn't wrap: a late bus never meets the next morning's first
+  ferry. Times past midnight are printed as `0:20 (next day)`.
+- A card's rules don't overlap. One that counts buses covers only evenly spaced ones, and counts
+  those that it says to skip. Only "any bus" runs on through a change in the bus's frequency.
+- A pattern becomes a rule only if each departure that it names comes round again, and it's easier to
+  remember than a list.
+- The last connection is also in the card's advice, if it meets the limit.
+- A card with nothing to recommend, or no workable connection, says so and isn't an error.
+- `connect` needs a route's name exactly, while `--from` and `--to` ignore case. If they match no
+  connection, the command lists those that there are and exits with 2.
+- A file with no `connect` line is a mistake for every command but `departures`.
