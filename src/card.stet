@@ -58,6 +58,8 @@ pub fn Card.new(transfer: Transfer, max_wait: Minutes, rules: [Rule]) -> Card {
   var exceptions = List<Size>()
   for at, leaves in departures {
     invariant every exception in exceptions { exception < at }
+
+    // The card is already right about each earlier departure.
     invariant every done in 0..at {
       recommends(rules, exceptions, done) == transfer.meets_limit(departures[done], max_wait)
     }
