@@ -44,6 +44,9 @@ pub type Card {
       == @transfer.meets_limit(@transfer.feeder.schedule.departures[at], @max_wait)
   }
 
+  // Every card has the last connection that works, whatever its rules and its limit.
+  claim @transfer.ends_with(@last)
+
 fn recommends(rules: [Rule], exceptions: [Size], at: Size) -> Bool {
   rules.any(rule => rule.covers(at)) != exceptions.has(at)
 }
@@ -75,11 +78,10 @@ pub fn Card.new(transfer: Transfer, max_wait: Minutes, rules: [Rule]) -> Card {
 // Follows the card's rules and exceptions, and returns each trip that they recommend.
 pub fn Card.expand(self) -> List<Trip> {
   // Nobody is sent on a trip that they could miss, or that keeps them waiting too long.
-  claim every trip in result {
-    @transfer.feeder.schedule.departures.has(trip.leaves)
-      and @transfer.is_safe(trip)
-      and trip.wait <= @max_wait
-  }
+  claim every trip in result { @transfer.offers(trip) and trip.wait <= @max_wait }
+
+  // The trips are in order, and none is listed twice.
+  claim every i in 1..result.size { result[i - 1].leaves < result[i].leaves }
 
   // No good departure is left out.
   claim every leaves in @transfer.feeder.schedule.departures {
@@ -91,7 +93,10 @@ pub fn Card.expand(self) -> List<Trip> {
   claim never panics
 
   var trips = List<Trip>()
-  for at, leaves in @transfer.feeder.schedule.departures {
+  departures = @transfer.feeder.schedule.departures
+  for at, leaves in departures {
+    invariant every trip in trips { at > 0 and trip.leaves <= departures[at - 1] }
+
     if recommends(@rules, @exceptions, at) {
       trips.push(@transfer.trip(leaves) else panic("a card only recommends workable departures"))
     }

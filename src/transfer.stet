@@ -33,14 +33,30 @@ pub spec fn Transfer.is_safe(self, trip: Trip) -> Bool {
     and trip.wait == @time_to_spare(trip.leaves, trip.catches)
 }
 
+// The passenger doesn't let a departure go by that they could have caught safely.
+pub spec fn Transfer.is_earliest(self, trip: Trip) -> Bool {
+  every other in @onward.schedule.departures {
+    if @time_to_spare(trip.leaves, other) >= @margin { trip.catches <= other }
+  }
+}
+
+// A trip that a passenger may be told to make.
+pub spec fn Transfer.offers(self, trip: Trip) -> Bool {
+  @feeder.schedule.departures.has(trip.leaves) and @is_safe(trip) and @is_earliest(trip)
+}
+
+// No later departure works than this trip's, and there's only no trip if none works at all.
+pub spec fn Transfer.ends_with(self, last: Trip?) -> Bool {
+  (if last is some(trip) { @offers(trip) }) and every leaves in @feeder.schedule.departures {
+    if @is_workable(leaves) { last is some(trip) and leaves <= trip.leaves }
+  }
+}
+
 // Returns the trip to the earliest onward departure that can be caught safely.
 pub fn Transfer.trip(self, leaves: Time) -> Trip? {
   claim (result is not none) == @is_workable(leaves)
-  claim if result is some(trip) { trip.leaves == leaves and @is_safe(trip) }
   claim if result is some(trip) {
-    every other in @onward.schedule.departures {
-      if @time_to_spare(leaves, other) >= @margin { trip.catches <= other }
-    }
+    trip.leaves == leaves and @is_safe(trip) and @is_earliest(trip)
   }
 
   at_stop = leaves + @ride + @walk
@@ -56,13 +72,7 @@ pub fn Transfer.is_good(self, leaves: Time, max_wait: Minutes) -> Bool {
 
 // Returns the last workable connection of the day, however long its wait.
 pub fn Transfer.last_trip(self) -> Trip? {
-  claim if result is some(trip) {
-    @feeder.schedule.departures.has(trip.leaves) and @is_safe(trip)
-  }
-
-  claim every leaves in @feeder.schedule.departures {
-    if @is_workable(leaves) { result is some(trip) and leaves <= trip.leaves }
-  }
+  claim @ends_with(result)
 
   @trip(try @feeder.schedule.departures.last_where(leaves => @trip(leaves) is not none))
 }
