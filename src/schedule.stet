@@ -18,13 +18,57 @@ pub type Schedule { pub readonly departures: List<Time> = [], pub readonly runs:
   // Cards count departures, so they have to be in order and none may be listed twice.
   claim every i in 1..@departures.size { @departures[i - 1] < @departures[i] }
 
-// Each spell has to begin after the one before it has ended.
+// The terms in which the rules are claimed. The code doesn't use them.
+pub spec fn Spell.closes(self) -> Int {
+  if @parts.size == 0 { @first } else { @parts[@parts.size - 1].until }
+}
+
+// The departures from `time` on. Each is followed by the interval of the part that it leaves in.
+pub spec fn Spell.departures_from(self, time: Int) -> [Int] {
+  decreases max(@closes() - time, 0)
+
+  at = @parts.find_where(part => time < part.until) else return [time]
+  next = time + @parts[at].interval
+  if next > @closes() { [time] } else { [time] + @departures_from(next) }
+}
+
+pub spec fn departures_of(spells: [Spell]) -> [Int] {
+  last = spells.last() else return []
+  departures_of(spells[..spells.size - 1]) + last.departures_from(last.first)
+}
+
+// Each spell ends no earlier than it begins, and before the next one does.
+pub spec fn are_in_order(spells: [Spell]) -> Bool {
+  (every spell in spells { spell.first <= spell.closes() })
+    and every i in 1..spells.size { spells[i - 1].closes() < spells[i].first }
+}
+
 pub fn Schedule.new(spells: [Spell]) -> Schedule {
+  proved require are_in_order(spells)
+
+  claim result.departures == departures_of(spells)
+
+  // Nobody is told of a departure before the service starts, during a break, or after it ends.
+  claim every time in result.departures {
+    any spell in spells { spell.first <= time <= spell.closes() }
+  }
+
+  claim never panics
+  claim terminates
+
   var schedule = Schedule {}
-  for spell in spells {
+  for at, spell in spells {
+    invariant schedule.departures == departures_of(spells[..at])
+    invariant every time in schedule.departures { at > 0 and time <= spells[at - 1].closes() }
+
     var time = spell.first
     schedule.add(time)
     while spell.interval_after(time) is some(interval) {
+      invariant spell.first <= time <= spell.closes()
+      invariant schedule.departures.last() == time
+      invariant schedule.departures[..schedule.departures.size - 1] + spell.departures_from(time)
+        == departures_of(spells[..at + 1])
+
       schedule.extend_runs(Run { first: time, last: time + interval, interval })
       time += interval
       schedule.add(time)
