@@ -18,6 +18,9 @@ pub type Schedule { pub readonly departures: List<Time> = [], pub readonly runs:
   // Cards count departures, so they have to be in order and none may be listed twice.
   claim every i in 1..@departures.size { @departures[i - 1] < @departures[i] }
 
+  // A run's interval is really kept, with no departure missing and none in between.
+  claim every run in @runs { run.describes(@departures) }
+
 // The terms in which the rules are claimed. The code doesn't use them.
 pub spec fn Spell.closes(self) -> Int {
   if @parts.size == 0 { @first } else { @parts[@parts.size - 1].until }
@@ -41,6 +44,17 @@ pub spec fn departures_of(spells: [Spell]) -> [Int] {
 pub spec fn are_in_order(spells: [Spell]) -> Bool {
   (every spell in spells { spell.first <= spell.closes() })
     and every i in 1..spells.size { spells[i - 1].closes() < spells[i].first }
+}
+
+pub spec fn Run.describes(self, departures: [Time]) -> Bool {
+  @first < @last
+    and departures.has(@first)
+    and departures.has(@last)
+    and every i, time in departures {
+      if @first <= time < @last {
+        i + 1 < departures.size and departures[i + 1] == time + @interval
+      }
+    }
 }
 
 pub fn Schedule.new(spells: [Spell]) -> Schedule {
@@ -69,9 +83,9 @@ pub fn Schedule.new(spells: [Spell]) -> Schedule {
       invariant schedule.departures[..schedule.departures.size - 1] + spell.departures_from(time)
         == departures_of(spells[..at + 1])
 
+      schedule.add(time + interval)
       schedule.extend_runs(Run { first: time, last: time + interval, interval })
       time += interval
-      schedule.add(time)
     }
   }
 
@@ -85,6 +99,8 @@ fn Schedule.add(edit self, time: Time) {
 }
 
 fn Schedule.extend_runs(edit self, step: Run) {
+  proved require step.describes(@departures)
+
   if edit @runs.last() is some(run) and run.last == step.first and run.interval == step.interval {
     run.last = step.last
   } else {
