@@ -1,7 +1,9 @@
 // Finds the cycles in which a transfer's waits repeat.
-import ./clock { Interval, Time }
-import ./schedule { Run }
-import ./transfer { Transfer }
+part proofs/cycle
+
+import ./clock { Interval, Minutes, Time }
+import ./schedule { Run, Schedule }
+import ./transfer { Transfer, Trip }
 
 // Returns how many feeder departures go by before the two routes are in the same step again.
 pub fn length(feeder: Interval, onward: Interval) -> Interval {
@@ -25,16 +27,78 @@ pub type Service =
   | too_late   // No onward departure can be caught.
 
 // Consecutive feeder departures that meet the same service on both routes.
-pub data Stretch { service: Service, departures: List<Time> }
+pub data Stretch { service: Service, departures: List<Time>, waits: List<Minutes> }
+
+// Each departure has its true wait, unless the stretch is too late, and then none of them works.
+pub spec fn Stretch.is_true_of(self, transfer: Transfer) -> Bool {
+  opaque
+  if @service is :too_late {
+    every leaves in @departures { not transfer.is_workable(leaves) }
+  } else {
+    @waits.size == @departures.size
+      and every i, leaves in @departures { transfer.is_true_wait(leaves, @waits[i]) }
+  }
+}
+
+// Departures are `gap` minutes apart, and two have the same wait just when they're a whole number
+// of cycles apart.
+pub spec fn Stretch.has_cycle(self, count: Interval, gap: Interval) -> Bool {
+  opaque
+  @waits.size == @departures.size and every j in 0..@departures.size {
+    every i in 0..j {
+      @departures[j] - @departures[i] == (j - i) * gap
+        and (@waits[i] == @waits[j]) == ((j - i) % count == 0)
+    }
+  }
+}
 
 // Divides the feeder's day wherever either route's frequency changes.
 pub fn stretches(transfer: Transfer) -> List<Stretch> {
-  transfer.feeder.schedule.departures
-    .chunks_by(leaves => service_at(transfer, leaves))
-    .map(departures => Stretch { service: service_at(transfer, departures[0]), departures })
+  claim result.flat_map(stretch => stretch.departures) == transfer.feeder.schedule.departures
+  claim every stretch in result { stretch.departures.size > 0 and stretch.is_true_of(transfer) }
+
+  // The waits really do repeat after the cycle, and no sooner.
+  claim every stretch in result {
+    if stretch.service is :steady(feeder, onward) {
+      stretch.has_cycle(length(feeder.interval, onward.interval), feeder.interval)
+    }
+  }
+
+  chunks = transfer.feeder.schedule.departures.chunks_by(leaves => service_at(transfer, leaves))
+  prove chunks.flat_map(chunk => chunk) == transfer.feeder.schedule.departures
+  found = chunks.map(departures => stretch_of(transfer, departures))
+  proof rejoined(found, chunks)
+  found
+}
+
+fn stretch_of(transfer: Transfer, departures: [Time]) -> Stretch {
+  proved require departures.size > 0
+  proved require every leaves in departures {
+    service_at(transfer, leaves) == service_at(transfer, departures[0])
+  }
+
+  proved require are_consecutive(departures, transfer.feeder.schedule.departures)
+
+  claim result.departures == departures and result.is_true_of(transfer)
+  claim if result.service is :steady(feeder, onward) {
+    result.has_cycle(length(feeder.interval, onward.interval), feeder.interval)
+  }
+
+  waits = departures.filter_map(leaves => transfer.trip(leaves)?.wait)
+  stretch = Stretch { service: service_at(transfer, departures[0]), departures, waits }
+  proof if stretch.service is :steady(feeder, onward) {
+    steady_stretch(transfer, stretch, feeder, onward)
+  }
+
+  stretch
 }
 
 fn service_at(transfer: Transfer, leaves: Time) -> Service {
+  claim (result is :too_late) == not transfer.is_workable(leaves)
+  claim if result is :steady(feeder, onward) {
+    transfer.trip(leaves) is some(trip) and keeps_to(transfer, feeder, onward, trip)
+  }
+
   trip = transfer.trip(leaves) else return :too_late
   feeder = transfer.feeder.schedule.runs.last_where(run => run.spans(leaves)) else return :irregular
 

@@ -15,7 +15,7 @@ pub fn cycles(transfer: Transfer) -> Text {
   var page = layout.heading(transfer.title())
   for stretch in cycle.stretches(transfer) {
     page += layout.paragraph("{span(stretch)}: {service(transfer, stretch)}")
-    if pattern(transfer, stretch) is some(waits) { page += layout.paragraph(waits, indent: 2) }
+    if pattern(stretch) is some(waits) { page += layout.paragraph(waits, indent: 2) }
   }
 
   page
@@ -38,8 +38,8 @@ fn service(transfer: Transfer, stretch: Stretch) -> Text {
   }
 }
 
-fn pattern(transfer: Transfer, stretch: Stretch) -> Text? {
-  waits = stretch.departures.filter_map(leaves => transfer.trip(leaves)).map(trip => "{trip.wait}")
+fn pattern(stretch: Stretch) -> Text? {
+  waits = stretch.waits.map(wait => "{wait}")
   match stretch.service {
     :steady(feeder, onward) => {
       count = cycle.length(feeder.interval, onward.interval)

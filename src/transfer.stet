@@ -40,6 +40,13 @@ pub spec fn Transfer.is_earliest(self, trip: Trip) -> Bool {
   }
 }
 
+// The wait runs to a real departure, which is the earliest that leaves the margin.
+pub spec fn Transfer.is_true_wait(self, leaves: Int, wait: Int) -> Bool {
+  wait >= @margin
+    and (any catches in @onward.schedule.departures { @time_to_spare(leaves, catches) == wait })
+    and not @meets_limit(leaves, wait - 1)
+}
+
 // A trip that a passenger may be told to make.
 pub spec fn Transfer.offers(self, trip: Trip) -> Bool {
   @feeder.schedule.departures.has(trip.leaves) and @is_safe(trip) and @is_earliest(trip)
