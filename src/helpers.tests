@@ -41,9 +41,13 @@ type DayPart { frequency: Frequency, half_hours: HalfHours, odd_minutes: Few, en
 type DayRoute { first: Start, parts: [DayPart; 4] }
 pub type Day { bus: DayRoute, ferry: DayRoute, pub ride: Few, pub walk: Few, pub margin: Few }
 
-// Returns the route's lines in a timetable, and its departures, found by watching every minute.
-fn DayRoute.play(self) -> (Text, List<Int>) {
+// A route's lines in a timetable, its departures, and those of them that follow a break.
+type Played { lines: Text, departures: List<Int>, fresh_starts: List<Int> }
+
+// Finds the departures by watching every minute.
+fn DayRoute.play(self) -> Played {
   var now = 6 * 60 + @first, lines = "first {written(now)}", due = now, departures = List<Int>()
+  var fresh_starts = List<Int>()
   for part in @parts {
     until = now + 1 + part.half_hours * 30 + part.odd_minutes
     lines.add("; every {part.frequency.minutes} until {written(until)}")
@@ -60,21 +64,35 @@ fn DayRoute.play(self) -> (Text, List<Int>) {
       if now == due { departures.push(now) }
       now += 1 + minutes
       due = now
+      fresh_starts.push(now)
       lines.add("; then {written(now)}")
     }
   }
 
   if now == due { departures.push(now) }
-  (lines, departures)
+  Played { lines, departures, fresh_starts }
+}
+
+// Returns the minutes from each departure to the next, unless there's a break between them.
+fn Played.gaps(self) -> Map<Int, Int> {
+  var found = Map<Int, Int>()
+  for at in 1..@departures.size {
+    (before, after) = (@departures[at - 1], @departures[at])
+    if not @fresh_starts.has(after) { found[before] = after - before }
+  }
+
+  found
 }
 
 fn written(time: Int) -> Text { "{time / 60}:{(time % 60).zero_pad(2)}" }
 
-pub fn Day.buses(self) -> List<Int> { @bus.play().1 }
-pub fn Day.ferries(self) -> List<Int> { @ferry.play().1 }
+pub fn Day.buses(self) -> List<Int> { @bus.play().departures }
+pub fn Day.ferries(self) -> List<Int> { @ferry.play().departures }
+pub fn Day.bus_gaps(self) -> Map<Int, Int> { @bus.play().gaps() }
+pub fn Day.ferry_gaps(self) -> Map<Int, Int> { @ferry.play().gaps() }
 
 pub fn Day.transfer(self) -> Transfer {
-  bus_to_ferry(@bus.play().0, @ferry.play().0, @ride, @walk, @margin)
+  bus_to_ferry(@bus.play().lines, @ferry.play().lines, @ride, @walk, @margin)
 }
 
 pub fn Day.waits(self) -> Map<Int, Int> { waits(@buses(), @ferries(), @ride + @walk, @margin) }
