@@ -39,14 +39,29 @@ type Ending = carries_on | takes_a_break(Start)
 
 type DayPart { frequency: Frequency, half_hours: HalfHours, odd_minutes: Few, ending: Ending }
 type DayRoute { first: Start, parts: [DayPart; 4] }
-pub type Day { bus: DayRoute, ferry: DayRoute, pub ride: Few, pub walk: Few, pub margin: Few }
+
+// A night's service runs past midnight.
+table Opening | time: Int {
+  morning     | 6 * 60
+  night       | 22 * 60
+  midnight    | 0
+}
+
+pub type Day {
+  opening: Opening,
+  bus: DayRoute,
+  ferry: DayRoute,
+  pub ride: Few,
+  pub walk: Few,
+  pub margin: Few,
+}
 
 // A route's lines in a timetable, its departures, and those of them that follow a break.
 type Played { lines: Text, departures: List<Int>, fresh_starts: List<Int> }
 
 // Finds the departures by watching every minute.
-fn DayRoute.play(self) -> Played {
-  var now = 6 * 60 + @first, lines = "first {written(now)}", due = now, departures = List<Int>()
+fn DayRoute.play(self, opens: Int) -> Played {
+  var now = opens + @first, lines = "first {written(now)}", due = now, departures = List<Int>()
   var fresh_starts = List<Int>()
   for part in @parts {
     until = now + 1 + part.half_hours * 30 + part.odd_minutes
@@ -86,13 +101,19 @@ fn Played.gaps(self) -> Map<Int, Int> {
 
 fn written(time: Int) -> Text { "{time / 60}:{(time % 60).zero_pad(2)}" }
 
-pub fn Day.buses(self) -> List<Int> { @bus.play().departures }
-pub fn Day.ferries(self) -> List<Int> { @ferry.play().departures }
-pub fn Day.bus_gaps(self) -> Map<Int, Int> { @bus.play().gaps() }
-pub fn Day.ferry_gaps(self) -> Map<Int, Int> { @ferry.play().gaps() }
+pub fn Day.buses(self) -> List<Int> { @bus.play(@opening.time).departures }
+pub fn Day.ferries(self) -> List<Int> { @ferry.play(@opening.time).departures }
+pub fn Day.bus_gaps(self) -> Map<Int, Int> { @bus.play(@opening.time).gaps() }
+pub fn Day.ferry_gaps(self) -> Map<Int, Int> { @ferry.play(@opening.time).gaps() }
 
 pub fn Day.transfer(self) -> Transfer {
-  bus_to_ferry(@bus.play().lines, @ferry.play().lines, @ride, @walk, @margin)
+  bus_to_ferry(
+    @bus.play(@opening.time).lines,
+    @ferry.play(@opening.time).lines,
+    @ride,
+    @walk,
+    @margin,
+  )
 }
 
 pub fn Day.waits(self) -> Map<Int, Int> { waits(@buses(), @ferries(), @ride + @walk, @margin) }

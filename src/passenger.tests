@@ -37,12 +37,34 @@ fn Series.by_counting(self, stride: Int) -> List<Int> {
   @taken(bus => meant.has(bus))
 }
 
+// What a card has to agree with. `to_stop` is the ride and the walk together.
+type Facts { buses: List<Int>, waits: Map<Int, Int>, to_stop: Int }
+
+fn facts_of(day: Day) -> Facts {
+  Facts { buses: day.buses(), waits: day.waits(), to_stop: day.ride + day.walk }
+}
+
+fn Facts.good(self, max_wait: Int) -> List<Int> {
+  @waits.keys().filter(bus => @waits[bus] <= max_wait)
+}
+
+fn Facts.ferry_for(self, bus: Int) -> Int { bus + @to_stop + @waits[bus] }
+
+// Returns the opening, the advice and the last connection.
+fn paragraphs(page: Str) -> (Text, Text, Text) {
+  [opening, advice, last] = page.split_text("\n\n").list() else panic("not three parts: {page}")
+  (opening, advice, last)
+}
+
 // Returns the buses that the card says to take, and checks that its other remarks agree.
-fn follow(card: Str, buses: [Int], waits: Map<Int, Int>) -> List<Int> {
+fn follow(card: Str, facts: Facts) -> List<Int> {
+  advice = paragraphs(card).1
+  if advice.starts_with("No bus meets that waiting limit") { return [] }
+
   var taken = List<Int>(), series = Series {}, counted = List<Int>(), skipped = 0
-  for sentence in sentences(card) {
+  for sentence in sentences(advice) {
     if sentence.starts_with("Take any") or sentence.contains("up to") {
-      series = read_series(sentence, buses)
+      series = read_series(sentence, facts.buses)
       counted = if series.named.is_empty() {
         series.buses
       } else {
@@ -62,38 +84,70 @@ fn follow(card: Str, buses: [Int], waits: Map<Int, Int>) -> List<Int> {
       expect counted.has(skipped)
       taken.retain(bus => bus != skipped)
     } else if sentence.starts_with("You'd wait") {
-      expect number_after("wait", sentence) == waits[skipped]
-    } else if sentence.starts_with("Take") or sentence.starts_with("Exception: you can also") {
+      expect number_after("wait", sentence) == facts.waits[skipped]
+      expect times_in(sentence) == [facts.ferry_for(skipped)] and sentence.ends_with(" ferry")
+    } else {
+      expect sentence.starts_with("Take") or sentence.starts_with("Exception: you can also take")
       taken.extend(times_in(sentence))
     }
   }
 
+  expect not taken.is_empty()
   taken.sorted()
 }
 
+fn check_last_connection(page: Str, facts: Facts, max_wait: Int) {
+  said = sentences(paragraphs(page).2)
+  if facts.waits.keys().max() is some(bus) {
+    expect said[0].starts_with("Last connection") and said[0].contains(" bus, for the ")
+    expect times_in(said[0]) == [bus, facts.ferry_for(bus)] and said[0].ends_with(" ferry")
+    expect number_after("wait", said[1]) == facts.waits[bus]
+    expect said[1].contains("over the limit") == (facts.waits[bus] > max_wait)
+  } else {
+    expect said[0] == "Last connection: none"
+  }
+}
+
 test "a passenger who follows the printed card takes exactly the good buses" (day: Day) {
-  waits = day.waits()
-  buses = day.buses()
+  facts = facts_of(day)
   for max_wait in [0, 5, 10, 17, 25, 50] {
     limit = Minutes(max_wait + day.margin)
     card = wording.card_text(condense.card_for(day.transfer(), limit))
-    expect follow(card, buses, waits) == waits.keys().filter(bus => waits[bus] <= limit)
+    expect follow(card, facts) == facts.good(limit)
   }
 }
 
 test "the printed last connection is the last bus that reaches a ferry" (day: Day, max_wait: u8) {
-  card = wording.card_text(condense.card_for(day.transfer(), max_wait))
-  [.., last] = card.split_text("\n\n").list() else panic("the card is empty")
-  said = sentences(last)
-  waits = day.waits()
-  if waits.keys().max() is some(bus) {
-    expect said[0].starts_with("Last connection")
-    expect times_in(said[0]) == [bus, bus + day.ride + day.walk + waits[bus]]
-    expect number_after("wait", said[1]) == waits[bus]
-    expect said[1].contains("over the limit") == (waits[bus] > max_wait)
-  } else {
-    expect said[0] == "Last connection: none"
+  card = condense.card_for(day.transfer(), max_wait)
+  for page in [wording.card_text(card), wording.expanded_text(card)] {
+    check_last_connection(page, facts_of(day), max_wait)
   }
+}
+
+test "a page states the limit, ride, walk and margin that it's based on" (day: Day, max_wait: u8) {
+  card = condense.card_for(day.transfer(), max_wait)
+  for page in [wording.card_text(card), wording.expanded_text(card)] {
+    opening = paragraphs(page).0.replace(")", " ")
+    expect ["most", "(ride", "walk", "margin"].map(marker => number_after(marker, opening))
+      == [Int(max_wait), day.ride, day.walk, day.margin]
+  }
+}
+
+test "an expansion has a row for each good bus, with its true times" (day: Day, max_wait: u8) {
+  facts = facts_of(day)
+  listing = paragraphs(wording.expanded_text(condense.card_for(day.transfer(), max_wait))).1
+  rows = listing.lines()
+  if facts.good(max_wait).is_empty() {
+    expect listing.starts_with("No bus meets that waiting limit") and rows.size == 1
+    return
+  }
+
+  expect rows[0].words().list().join(" ") == "Bus Get off End of walk Ferry Wait"
+  expect rows[1..].map(row => (times_in(row), row.cut_last(' ').1?.to_int()))
+    == facts.good(max_wait).map(bus => {
+      times: List<Int> = [bus, bus + day.ride, bus + facts.to_stop, facts.ferry_for(bus)]
+      (times, facts.waits.get(bus))
+    })
 }
 
 // Generated days seldom stay steady for long, so this tries every pair of intervals over a night.
@@ -107,6 +161,8 @@ test "long steady services read back, for each pair of intervals" {
 
   buses = transfer.feeder.schedule.departures.map(time => Int(time))
   waits = helpers.waits(buses, transfer.onward.schedule.departures.map(time => Int(time)), 18, 2)
+  facts = Facts { buses, waits, to_stop: 18 }
   card = wording.card_text(condense.card_for(transfer, limit))
-  expect follow(card, buses, waits) == waits.keys().filter(bus => waits[bus] <= limit)
+  expect follow(card, facts) == facts.good(limit)
+  check_last_connection(card, facts, limit)
 }

@@ -1,7 +1,8 @@
 // Picks sentences, times and numbers out of printed pages, for the tests that read them back.
 
 pub fn sentences(card: Str) -> List<Text> {
-  card.words().list().join(" ").replace("* ", "").split_text(". ").map(sentence => "{sentence}")
+  unwrapped = card.words().list().join(" ").replace("* ", "")
+  unwrapped.trim_suffix(".").split_text(". ").map(sentence => "{sentence}")
 }
 
 pub fn times_in(sentence: Str) -> List<Int> {
