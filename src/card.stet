@@ -1,6 +1,6 @@
 // A card is a few repeating rules, the exceptions to them, and the last connection of the day.
 // Feeder departures are named by their position in the day, since that's how a passenger counts.
-import ./clock { Minutes }
+import ./clock { Minutes, Time }
 import ./transfer { Transfer, Trip }
 
 // From `first` to `last`, take the departures that `pattern` marks, starting it again at its end.
@@ -29,6 +29,38 @@ pub fn Rule.named(self) -> List<Size> {
   positions
 }
 
+// What a rule's words rely on. It begins and ends on good departures that it covers, and outlasts
+// its first cycle. If it counts departures, they're evenly spaced, so that it's true by the clock
+// too.
+pub spec fn Rule.can_be_told(self, transfer: Transfer, max_wait: Minutes) -> Bool {
+  departures = transfer.feeder.schedule.departures
+  @first + @pattern.size <= @last < departures.size
+    and @pattern[0]
+    and @covers(@last)
+    and transfer.meets_limit(departures[@first], max_wait)
+    and transfer.meets_limit(departures[@last], max_wait)
+    and (@pattern.size == 1 or every at in @first..@last {
+      departures[at + 1] - departures[at] == departures[@first + 1] - departures[@first]
+    })
+}
+
+fn Rule.fits(self, transfer: Transfer, max_wait: Minutes) -> Bool {
+  claim result == @can_be_told(transfer, max_wait)
+
+  departures = transfer.feeder.schedule.departures
+  if not (@first + @pattern.size <= @last < departures.size) { return false }
+  [@first, @last].all(at => @covers(at) and transfer.is_good(departures[at], max_wait))
+    and (@pattern.size == 1 or is_evenly_spaced(departures[@first..@last + 1]))
+}
+
+fn is_evenly_spaced(times: [Time]) -> Bool {
+  for at in 2..times.size {
+    if times[at] - times[at - 1] != times[1] - times[0] { return false }
+  }
+
+  true
+}
+
 pub type Card {
   pub readonly transfer: Transfer,
   pub readonly max_wait: Minutes,
@@ -44,6 +76,13 @@ pub type Card {
       == @transfer.meets_limit(@transfer.feeder.schedule.departures[at], @max_wait)
   }
 
+  // Each rule can be put into words, and no two are about the same departure.
+  claim every rule in @rules { rule.can_be_told(@transfer, @max_wait) }
+  claim every i in 1..@rules.size { @rules[i - 1].last < @rules[i].first }
+
+  claim every at in @exceptions { at < @transfer.feeder.schedule.departures.size }
+  claim every i in 1..@exceptions.size { @exceptions[i - 1] < @exceptions[i] }
+
   // Every card has the last connection that works, whatever its rules and its limit.
   claim @transfer.ends_with(@last)
 
@@ -51,12 +90,13 @@ fn recommends(rules: [Rule], exceptions: [Size], at: Size) -> Bool {
   rules.any(rule => rule.covers(at)) != exceptions.has(at)
 }
 
-// Any rules will do, since the exceptions make up for whatever they get wrong. Poor rules only make
-// a card longer.
-pub fn Card.new(transfer: Transfer, max_wait: Minutes, rules: [Rule]) -> Card {
+// Any rules will do. One that can't be told, or that overlaps an earlier one, is left out, and the
+// exceptions make up for whatever the rest get wrong. Poor rules only make a card longer.
+pub fn Card.new(transfer: Transfer, max_wait: Minutes, proposed: [Rule]) -> Card {
   claim result.transfer == transfer and result.max_wait == max_wait
   claim result.last == transfer.last_trip()
 
+  rules = rules_that_fit(transfer, max_wait, proposed)
   departures = transfer.feeder.schedule.departures
   var exceptions = List<Size>()
   for at, leaves in departures {
@@ -73,6 +113,19 @@ pub fn Card.new(transfer: Transfer, max_wait: Minutes, rules: [Rule]) -> Card {
   }
 
   Card { transfer, max_wait, rules, exceptions, last: transfer.last_trip() }
+}
+
+fn rules_that_fit(transfer: Transfer, max_wait: Minutes, proposed: [Rule]) -> List<Rule> {
+  claim every rule in result { rule.can_be_told(transfer, max_wait) }
+  claim every i in 1..result.size { result[i - 1].last < result[i].first }
+
+  var rules = List<Rule>()
+  for rule in proposed {
+    overlaps = rules.last() is some(earlier) and rule.first <= earlier.last
+    if not overlaps and rule.fits(transfer, max_wait) { rules.push(rule) }
+  }
+
+  rules
 }
 
 // Follows the card's rules and exceptions, and returns each trip that they recommend.

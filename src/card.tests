@@ -1,4 +1,4 @@
-import ./helpers { Day, bus_to_ferry }
+import ./helpers { Day, Sketch, bus_to_ferry }
 
 // The waits go 12, 2, 22, and the ferry that the 1:10 would catch doesn't run.
 fn with_a_gap() -> Transfer {
@@ -10,6 +10,37 @@ test "the exceptions are the departures that the rules get wrong" {
   card = Card(with_a_gap(), 5, [every_third])
   expect card.exceptions == [1, 7]
   expect card.expand().map(trip => trip.leaves) == [10, 40, 100]
+}
+
+test "a rule that couldn't be put into words is left out" {
+  rule = each(
+    Rule { first: 4, last: 13, pattern: [true, false, false] },  // It runs past the last bus.
+    Rule { first: 4, last: 12, pattern: [true] },  // Its last bus reaches no ferry.
+    Rule { first: 4, last: 7, pattern: [true, false, false] },  // Its last bus has a long wait.
+    Rule { first: 0, last: 4, pattern: [true] },  // So does its first.
+    Rule { first: 1, last: 4, pattern: [true, false] },  // It doesn't cover its last bus.
+    Rule { first: 1, last: 4, pattern: [false, true] },  // It doesn't cover its first.
+    Rule { first: 1, last: 4, pattern: [true, false, false, true] },  // It never repeats.
+    Rule { first: 4, last: 1, pattern: [true] },
+  )
+
+  card = Card(with_a_gap(), 5, [rule])
+  expect card.rules.is_empty() and card.exceptions == [1, 4, 10]
+}
+
+test "a rule that overlaps an earlier one is left out" {
+  earlier = Rule { first: 1, last: 4, pattern: [true, false, false] }
+  expect Card(with_a_gap(), 5, [earlier, Rule { ..earlier, first: 4, last: 10 }]).rules == [earlier]
+}
+
+test "only \"any bus\" is kept across a change in the bus's frequency" {
+  transfer = bus_to_ferry(
+    "first 0:00; every 10 until 0:30; every 20 until 0:50",
+    "first 0:20; every 10 until 2:00",
+  )
+  any_bus = Rule { first: 0, last: 4, pattern: [true] }
+  expect Card(transfer, 5, [any_bus]).rules == [any_bus]
+  expect Card(transfer, 5, [Rule { ..any_bus, pattern: [true, false] }]).rules.is_empty()
 }
 
 test "a wait of exactly the limit is recommended" {
@@ -26,8 +57,10 @@ test "a limit below the margin recommends nothing, but keeps the last connection
 test "whatever the rules, a card expands to the model's trips in order" (
   day: Day,
   max_wait: u8,
-  rules: List<Rule>,
+  wild: List<Rule>,
+  sketches: List<Sketch>,
 ) {
+  rules = day.sketched_rules(max_wait, sketches) + wild
   trips = Card(day.transfer(), max_wait, rules).expand()
   expect trips.map(trip => (Int(trip.leaves), Int(trip.wait)))
     == day.waits().filter_map((bus, wait) => if wait <= max_wait { (bus, wait) } else { none })

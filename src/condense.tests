@@ -68,3 +68,12 @@ test "rules are in order, start and end on good departures, and never add to the
 
   expect made.rules.sum(rule => rule.named().size) + made.exceptions.size <= good.size
 }
+
+test "the card keeps each rule that's chosen, and what a rule names comes round again" (
+  day: Day,
+  max_wait: u8,
+) {
+  rules = easiest_rules(day.transfer(), max_wait % 45)
+  expect card_for(day.transfer(), max_wait % 45).rules == rules
+  expect rules.all(rule => rule.named().all(at => at + rule.pattern.size <= rule.last))
+}

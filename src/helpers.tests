@@ -1,4 +1,5 @@
 // Builds routes and transfers for tests.
+import ./card { Rule }
 import ./timetable
 import ./transfer { Transfer }
 
@@ -127,4 +128,28 @@ pub fn waits(buses: [Int], ferries: [Int], ride_and_walk: Int, margin: Int) -> M
   }
 
   found
+}
+
+// The makings of a rule. Rules that are generated directly almost never fit a day.
+pub type Sketch { passed_over: Few, length: Few, marks: Marks }
+type Marks = List<Bool> where it.size <= 6
+
+// Returns rules that each run from one good bus to another, with any pattern in between.
+pub fn Day.sketched_rules(self, max_wait: Int, sketches: [Sketch]) -> List<Rule> {
+  (buses, waits_by_bus) = (@buses(), @waits())
+  good = waits_by_bus.keys()
+    .filter(bus => waits_by_bus[bus] <= max_wait)
+    .filter_map(bus => buses.find(bus))
+  var rules = List<Rule>(), next = 0
+  for sketch in sketches {
+    first = good.get(next + sketch.passed_over) else break
+    next = min(next + sketch.passed_over + 1 + sketch.length, good.size - 1)
+    last = good[next]
+    var pattern: List<Bool> = [true]
+    pattern.extend(sketch.marks)
+    pattern[(last - first) % pattern.size] = true
+    rules.push(Rule { first, last, pattern })
+  }
+
+  rules
 }

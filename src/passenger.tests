@@ -1,8 +1,9 @@
 // Reads printed cards as a passenger would, knowing only the text and when the buses leave. The
 // proofs stop at a card's rules, so this is what checks its words.
+import ./card { Card }
 import ./clock { Minutes }
 import ./condense
-import ./helpers { Day, bus_to_ferry }
+import ./helpers { Day, Sketch, bus_to_ferry }
 import ./reading { number_after, sentences, times_in }
 import ./wording
 
@@ -115,6 +116,17 @@ test "a passenger who follows the printed card takes exactly the good buses" (da
     card = wording.card_text(condense.card_for(day.transfer(), limit))
     expect follow(card, facts) == facts.good(limit)
   }
+}
+
+test "the words are right for any rules, and not just the easiest" (
+  day: Day,
+  max_wait: u8,
+  sketches: List<Sketch>,
+) {
+  facts = facts_of(day)
+  limit = Minutes(max_wait % 45 + day.margin)
+  page = wording.card_text(Card(day.transfer(), limit, day.sketched_rules(limit, sketches)))
+  expect follow(page, facts) == facts.good(limit)
 }
 
 test "the printed last connection is the last bus that reaches a ferry" (day: Day, max_wait: u8) {
