@@ -20,9 +20,17 @@ pub fn Rule.is_told_by_gaps(self) -> Bool {
 
 // Returns the departures of the first cycle that a passenger is told to take, or else to avoid.
 pub fn Rule.named(self) -> List<Size> {
+  proved require @first + @pattern.size <= @last + 1
+
+  claim every at in result { @first <= at < @first + @pattern.size }
+  claim if @pattern[0] { result.size > 0 }
+
   by_gaps = @is_told_by_gaps()
   var positions = List<Size>()
   for offset, is_taken in @pattern {
+    invariant every at in positions { @first <= at < @first + offset }
+    invariant positions.size == @pattern[..offset].count(mark => mark != by_gaps)
+
     if is_taken != by_gaps { positions.push(@first + offset) }
   }
 

@@ -30,6 +30,9 @@ fn easiest_rules(transfer: Transfer, max_wait: Minutes) -> List<Rule> {
 
   var plans = List.filled(good.size + 1, Plan {})
   for first in reverse 0..good.size {
+    invariant plans.size == good.size + 1
+    invariant every plan in plans { 0 <= plan.effort <= time_effort * (good.size - first) }
+
     plans[first].effort = plans[first + 1].effort + if good[first] { time_effort } else { 0 }
     if not good[first] { continue }
     gap = feeder_gaps.get(first) else continue
@@ -40,6 +43,9 @@ fn easiest_rules(transfer: Transfer, max_wait: Minutes) -> List<Rule> {
     last_even =
       first + (feeder_gaps[first..].find_where(other => other != gap) else feeder_gaps.size - first)
     for stride in strides_by_gap[gap] {
+      invariant plans.size == good.size + 1
+      invariant every plan in plans { 0 <= plan.effort <= time_effort * (good.size - first) }
+
       try_rules(edit plans, good[..last_even + 1], first, stride)
     }
   }
@@ -58,6 +64,8 @@ fn easiest_rules(transfer: Transfer, max_wait: Minutes) -> List<Rule> {
 }
 
 fn gaps(departures: [Time]) -> List<Interval> {
+  proved require every i in 1..departures.size { departures[i - 1] < departures[i] }
+
   var found = List<Interval>()
   for at in 1..departures.size { found.push(departures[at] - departures[at - 1]) }
   found
@@ -70,7 +78,14 @@ fn strides(feeder_gap: Interval, onward_gaps: Set<Interval>) -> List<Interval> {
 
 // Tries repeating the `stride` departures from `first`, up to each later one, and keeps the result
 // in `plans[first]` if it's easier than what's there.
-fn try_rules(edit plans: List<Plan>, good: [Bool], first: Size, stride: Size) {
+fn try_rules(edit plans: List<Plan>, good: [Bool], first: Size, stride: Interval) {
+  proved require first < good.size < plans.size and good[first]
+  proved require every plan in plans { 0 <= plan.effort <= time_effort * plans.size }
+
+  // A plan only ever gets easier.
+  claim plans.size == (old plans).size
+  claim every i, plan in plans { 0 <= plan.effort <= (old plans)[i].effort }
+
   if first + stride >= good.size { return }
   rule = Rule { first, last: good.size - 1, pattern: good[first..first + stride] }
   named = rule.named()

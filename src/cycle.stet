@@ -28,6 +28,7 @@ pub type Service =
 
 // Consecutive feeder departures that meet the same service on both routes.
 pub data Stretch { service: Service, departures: List<Time>, waits: List<Minutes> }
+  where departures.size > 0
 
 // Each departure has its true wait, unless the stretch is too late, and then none of them works.
 pub spec fn Stretch.is_true_of(self, transfer: Transfer) -> Bool {
@@ -55,7 +56,7 @@ pub spec fn Stretch.has_cycle(self, count: Interval, gap: Interval) -> Bool {
 // Divides the feeder's day wherever either route's frequency changes.
 pub fn stretches(transfer: Transfer) -> List<Stretch> {
   claim result.flat_map(stretch => stretch.departures) == transfer.feeder.schedule.departures
-  claim every stretch in result { stretch.departures.size > 0 and stretch.is_true_of(transfer) }
+  claim every stretch in result { stretch.is_true_of(transfer) }
 
   // The waits really do repeat after the cycle, and no sooner.
   claim every stretch in result {

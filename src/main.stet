@@ -1,4 +1,6 @@
 // The command line. This is the only module that reads or prints anything.
+must not panic
+
 import cli
 import io
 import system

@@ -86,6 +86,8 @@ fn advice_in_order(card: Card) -> List<Advice> {
 }
 
 fn rule_sentence(card: Card, rule: Rule) -> Text {
+  proved require card.rules.has(rule)
+
   vehicle = card.transfer.feeder.vehicle
   any_between = "Take any {vehicle} from {name(card, rule.first)} to {name(card, rule.last)}"
   if rule.pattern.size == 1 { return "{any_between}." }
@@ -98,8 +100,14 @@ fn rule_sentence(card: Card, rule: Rule) -> Text {
 }
 
 fn rule_notes(card: Card, rule: Rule) -> List<Text> {
+  proved require card.rules.has(rule)
+
   var notes = List<Text>()
   if rule.pattern.size > 1 { notes.push(by_the_clock(card, rule)) }
+
+  // A rule ends on a workable departure, and any earlier one reaches the same onward departure.
+  prove connects_from(card, rule.last)
+  prove every at in rule.first..=rule.last { connects_from(card, at) }
 
   within = card.exceptions.filter(at => rule.spans(at))
   for at in within.filter(at => rule.covers(at)) { notes.push(skip_note(card, at)) }
@@ -111,7 +119,15 @@ fn rule_notes(card: Card, rule: Rule) -> List<Text> {
   notes
 }
 
+// The departure at this position reaches some onward one, however long the wait.
+spec fn connects_from(card: Card, at: Size) -> Bool {
+  departures = card.transfer.feeder.schedule.departures
+  at < departures.size and card.transfer.is_workable(departures[at])
+}
+
 fn skip_note(card: Card, at: Size) -> Text {
+  proved require connects_from(card, at)
+
   trip = card.transfer.trip(leaves(card, at)) else panic("a rule ends on a workable departure")
   "Exception: don't take {name(card, at)}. You'd wait {trip.wait.with_noun("minute")} "
     + "for the {clock.show(trip.catches)} {card.transfer.onward.vehicle}."
@@ -119,6 +135,8 @@ fn skip_note(card: Card, at: Size) -> Text {
 
 // Gives the rule's cycle in minutes, for a passenger who would rather not count departures.
 fn by_the_clock(card: Card, rule: Rule) -> Text {
+  proved require card.rules.has(rule)
+
   cycle = leaves(card, rule.first + rule.pattern.size) - leaves(card, rule.first)
   repeats = "This repeats every {cycle.with_noun("minute")}"
   named = rule.named()
@@ -133,13 +151,27 @@ fn by_the_clock(card: Card, rule: Rule) -> Text {
   "{repeats}: {verb} {one_of(marks.sorted().map(minute => ":{minute.zero_pad(2)}"))} past the hour."
 }
 
-fn leaves(card: Card, at: Size) -> Time { card.transfer.feeder.schedule.departures[at] }
+fn leaves(card: Card, at: Size) -> Time {
+  proved require at < card.transfer.feeder.schedule.departures.size
 
-fn name(card: Card, at: Size) -> Text { "the {clock.show(leaves(card, at))}" }
+  card.transfer.feeder.schedule.departures[at]
+}
 
-fn names(card: Card, positions: [Size]) -> List<Text> { positions.map(at => name(card, at)) }
+fn name(card: Card, at: Size) -> Text {
+  proved require at < card.transfer.feeder.schedule.departures.size
+
+  "the {clock.show(leaves(card, at))}"
+}
+
+fn names(card: Card, positions: [Size]) -> List<Text> {
+  proved require every at in positions { at < card.transfer.feeder.schedule.departures.size }
+
+  positions.map(at => name(card, at))
+}
 
 fn one_of(choices: [Text]) -> Text {
+  proved require choices.size > 0
+
   last = choices.size - 1
   if last == 0 { choices[0] } else { "{choices[..last].join(", ")} or {choices[last]}" }
 }
@@ -148,7 +180,7 @@ const small_ordinals: List<Text> = [
   "first", "second", "third", "fourth", "fifth", "sixth", "seventh", "eighth", "ninth", "tenth",
 ]
 
-fn ordinal(number: Int) -> Text {
+fn ordinal(number: Size) -> Text {
   if small_ordinals.get(number - 1) is some(word) { return word }
   suffix = match (number / 10 % 10, number % 10) {
     (1, _) => "th"
