@@ -29,4 +29,6 @@
 - A card with nothing to recommend, or no workable connection, says so and isn't an error.
 - `connect` needs a route's name exactly, while `--from` and `--to` ignore case. If they match no
   connection, the command lists those that there are and exits with 2.
+- A line ends with LF or CR LF. Any other line break inside one, such as a lone CR, is a mistake, even
+  in a comment, since what follows it would look like a line and not be read as one.
 - A file with no `connect` line is a mistake for every command but `departures`.

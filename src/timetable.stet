@@ -34,6 +34,12 @@ fn sections(input: [u8]) -> List<Section> {
   var found = List<Section>()
   for index, bytes in without_mark.split('\n').list() {
     written = bytes.utf8() else fail Mistake { line: index + 1, message: "the line isn't UTF-8" }
+
+    // An editor may show this as two lines, and the second would be lost in a comment or a name.
+    if unicode.trim(written).char_list().any(c => is_line_break(c)) {
+      fail Mistake { line: index + 1, message: "there's a line break here that isn't LF or CR LF" }
+    }
+
     tidy = unicode.words(written).join(" ")
     if tidy.is_empty() or tidy.starts_with("#") { continue }
     (keyword, value) = tidy.cut(' ')
@@ -51,6 +57,10 @@ fn sections(input: [u8]) -> List<Section> {
   }
 
   found
+}
+
+fn is_line_break(c: Char) -> Bool {
+  c is '\r' | '\u{b}' | '\u{c}' | '\u{85}' | '\u{2028}' | '\u{2029}'
 }
 
 fn Section.route(self) -> Route {

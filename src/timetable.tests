@@ -49,6 +49,13 @@ test "spacing, line endings and a byte order mark make no difference" {
   expect parse(loose) == parse(sample)
 }
 
+test "a stray line break can't hide a line in a comment or a name" {
+  before = each("# the late boat", "vehicle ferry", "route B")
+  stray = each("\r", "\u{b}", "\u{c}", "\u{85}", "\u{2028}", "\u{2029}")
+  expect mistake_in("route A\nfirst 6:00\n{before}{stray}then 23:00")
+    == "3: there's a line break here that isn't LF or CR LF"
+}
+
 test "a mistake in a route is refused with its line" {
   expect mistake_in("first 6:00") == "1: expected `route` or `connect`"
   expect mistake_in(['\n', 0xff]) == "2: the line isn't UTF-8"
