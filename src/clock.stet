@@ -13,8 +13,19 @@ pub type Minutes = Int where 0 <= it <= last_minute, "must be from 0 to 2879 min
 // The gap between one departure and the next.
 pub type Interval = Int where 1 <= it <= last_minute
 
+// One or two digits for the hour, a colon, and two for the minute.
+pub spec fn time_written(text: [u8]) -> Int? {
+  colon = text.size - 3
+  if not (1 <= colon <= 2 and text[colon] == ':') { return none }
+  hour = text[..colon].parse_digits(10) else return none
+  minute = text[colon + 1..].parse_digits(10) else return none
+  if hour < 48 and minute < 60 { hour * 60 + minute } else { none }
+}
+
 // Reads a time such as 9:10 or 09:10. Ten past the following midnight is 24:10.
 pub fn parse(text: Str) -> Time? {
+  claim result == time_written(text)
+
   (hour_digits, some(minute_digits)) = text.cut(':') else return none
   if hour_digits.size > 2 or minute_digits.size != 2 { return none }
   hour = try hour_digits.parse_digits(10)

@@ -1,4 +1,6 @@
 // Reads a timetable file. README.md describes the format.
+part meaning
+
 import unicode
 import ./clock { Interval, Minutes, Time }
 import ./schedule { Part, Route, Schedule, Spell }
@@ -13,8 +15,9 @@ type Line { number: Int, keyword: Text, value: Text }
 // A heading, such as `route Ferry` or `connect Bus -> Ferry`, and the lines below it.
 type Section { heading: Line, lines: List<Line> = [] }
 
-pub fn parse(input: [u8]) -> Timetable {
-  all = sections(input)
+pub fn parse(input: [u8]) -> Timetable { read_sections(sections(lines_of(input))) }
+
+fn read_sections(all: [Section]) -> Timetable {
   var routes = Map<Text, Route>()
   for section in all.filter(section => section.heading.keyword == "route") {
     route = section.route()
@@ -29,9 +32,10 @@ pub fn parse(input: [u8]) -> Timetable {
   Timetable { transfers: connections.map(section => section.transfer(routes)), routes }
 }
 
-fn sections(input: [u8]) -> List<Section> {
+// Returns each line that isn't blank or a comment.
+fn lines_of(input: [u8]) -> List<Line> {
   without_mark = input.strip_prefix("\u{feff}") else input
-  var found = List<Section>()
+  var found = List<Line>()
   for index, bytes in without_mark.split('\n').list() {
     written = bytes.utf8() else fail Mistake { line: index + 1, message: "the line isn't UTF-8" }
 
@@ -48,7 +52,21 @@ fn sections(input: [u8]) -> List<Section> {
       fail line.mistake("there's a control character in this line")
     }
 
-    if keyword == "route" or keyword == "connect" {
+    found.push(line)
+  }
+
+  found
+}
+
+fn sections(lines: [Line]) -> List<Section> {
+  // Each line is in one section, below the nearest heading.
+  claim if succeeds { divide(result, lines) }
+
+  var found = List<Section>()
+  for at, line in lines {
+    invariant divide(found, lines[..at])
+
+    if line.keyword == "route" or line.keyword == "connect" {
       found.push(Section { heading: line })
     } else {
       edit section = found.last() else fail line.mistake("expected `route` or `connect`")
@@ -99,6 +117,8 @@ fn Section.spells(self) -> List<Spell> {
 }
 
 fn Section.transfer(self, routes: Map<Text, Route>) -> Transfer {
+  claim if succeeds { @gives_transfer(result, routes) }
+
   (from, some(to)) =
     @heading.value.cut_text("->") else fail @heading.mistake("expected `connect ROUTE -> ROUTE`")
   @allow_only(["ride", "walk", "margin"])
@@ -114,6 +134,10 @@ fn Section.transfer(self, routes: Map<Text, Route>) -> Transfer {
 }
 
 fn Section.allow_only(self, keywords: [Str]) {
+  claim if succeeds {
+    every line in @lines { keywords.has(line.keyword) }
+  }
+
   for line in @lines {
     if not keywords.has(line.keyword) {
       fail line.mistake("expected one of {keywords.join(", ")}, but found `{line.keyword}`")
@@ -123,6 +147,14 @@ fn Section.allow_only(self, keywords: [Str]) {
 
 // Returns the line with this keyword, which mustn't be given twice.
 fn Section.single(self, keyword: Str) -> Line? {
+  claim if succeeds {
+    every line in @lines {
+      if line.keyword == keyword { result == line }
+    }
+  }
+
+  claim if succeeds and result is some(line) { line.keyword == keyword and @lines.has(line) }
+
   lines = @lines.filter(line => line.keyword == keyword)
   if lines.get(1) is some(second) { fail second.mistake("`{keyword}` is given twice") }
   lines.first()
