@@ -31,3 +31,68 @@ spec fn Section.gives_transfer(self, transfer: Transfer, routes: Map<Text, Route
 spec fn Section.has(self, keyword: Str) -> Bool {
   any line in @lines { line.keyword == keyword }
 }
+
+// What one line says about when a route runs.
+spec type Step = starts(at: Int) | repeats(interval: Int, until: Int) | nonsense
+
+spec fn Line.step(self) -> Step {
+  if @keyword != "every" {
+    return if clock.time_written(@value) is some(time) { :starts(time) } else { :nonsense }
+  }
+
+  words = @value.word_list()
+  if words.size == 3
+      and words[1] == "until"
+      and words[0].parse_digits(10) is some(interval)
+      and clock.time_written(words[2]) is some(until) {
+    :repeats(interval, until)
+  } else {
+    :nonsense
+  }
+}
+
+spec fn later_steps(lines: [Line]) -> [Step] {
+  lines.filter(line => line.keyword == "every" or line.keyword == "then").map(line => line.step())
+}
+
+spec fn steps_of(spell: Spell) -> [Step] {
+  [Step.starts(spell.first)] + spell.parts.map(part => Step.repeats(part.interval, part.until))
+}
+
+// The spells are just what `first` says, and then each `every` and `then` in turn.
+spec fn Section.gives_spells(self, spells: [Spell]) -> Bool {
+  @has("first") and every line in @lines {
+    if line.keyword == "first" {
+      spells.flat_map(spell => steps_of(spell)) == [line.step()] + later_steps(@lines)
+    }
+  }
+}
+
+// The heading names the route, and each line below it gives the vehicle or some of the departures.
+spec fn Section.gives_route(self, route: Route) -> Bool {
+  route.name == @heading.value
+    and (@has("vehicle") or route.vehicle == "departure")
+    and (every line in @lines {
+      (line.keyword == "vehicle" and line.value == route.vehicle)
+        or line.keyword == "first"
+        or line.keyword == "every"
+        or line.keyword == "then"
+    })
+    and any spells: List<Spell> {
+      @gives_spells(spells) and route.schedule.departures == schedule.departures_of(spells)
+    }
+}
+
+// Each section gives one route or one connection, and the timetable has nothing else.
+spec fn give_timetable(all: [Section], timetable: Timetable) -> Bool {
+  routes = all.filter(section => section.heading.keyword == "route")
+  connections = all.filter(section => section.heading.keyword == "connect")
+  timetable.routes.size == routes.size
+    and (every section in routes {
+      timetable.routes.get(section.heading.value) is some(route) and section.gives_route(route)
+    })
+    and timetable.transfers.size == connections.size
+    and every i, section in connections {
+      section.gives_transfer(timetable.transfers[i], timetable.routes)
+    }
+}

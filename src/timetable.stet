@@ -15,11 +15,22 @@ type Line { number: Int, keyword: Text, value: Text }
 // A heading, such as `route Ferry` or `connect Bus -> Ferry`, and the lines below it.
 type Section { heading: Line, lines: List<Line> = [] }
 
-pub fn parse(input: [u8]) -> Timetable { read_sections(sections(lines_of(input))) }
+pub fn parse(input: [u8]) -> Timetable {
+  // No line of an accepted timetable is ignored or misread.
+  claim if succeeds {
+    divide(sections(lines_of(input)), lines_of(input))
+      and give_timetable(sections(lines_of(input)), result)
+  }
 
-fn read_sections(all: [Section]) -> Timetable {
+  all = sections(lines_of(input))
+  route_sections = all.filter(section => section.heading.keyword == "route")
   var routes = Map<Text, Route>()
-  for section in all.filter(section => section.heading.keyword == "route") {
+  for at, section in route_sections {
+    invariant routes.size == at
+    invariant every done in route_sections[..at] {
+      routes.get(done.heading.value) is some(route) and done.gives_route(route)
+    }
+
     route = section.route()
     if routes.has(route.name) {
       fail section.heading.mistake("there's already a route named {route.name}")
@@ -82,6 +93,8 @@ fn is_line_break(c: Char) -> Bool {
 }
 
 fn Section.route(self) -> Route {
+  claim if succeeds { @gives_route(result) }
+
   name = @heading.value
   if name.is_empty() { fail @heading.mistake("the route needs a name") }
   if name.contains("->") { fail @heading.mistake("a route's name can't contain ->") }
@@ -96,9 +109,15 @@ fn Section.route(self) -> Route {
 }
 
 fn Section.spells(self) -> List<Spell> {
+  claim if succeeds { @gives_spells(result) and schedule.are_in_order(result) }
+
   first = @required("first")
   var spells: List<Spell> = [Spell { first: first.time(first.value) }]
-  for line in @lines {
+  for at, line in @lines {
+    invariant spells.size > 0 and schedule.are_in_order(spells)
+    invariant spells.flat_map(spell => steps_of(spell))
+      == [first.step()] + later_steps(@lines[..at])
+
     if line.keyword != "every" and line.keyword != "then" { continue }
     if line.number < first.number { fail line.mistake("`first` has to come before this line") }
 
