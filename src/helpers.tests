@@ -39,7 +39,7 @@ type Start = Int where 0 <= it <= 90
 type Ending = carries_on | takes_a_break(Start)
 
 type DayPart { frequency: Frequency, half_hours: HalfHours, odd_minutes: Few, ending: Ending }
-type DayRoute { first: Start, parts: [DayPart; 4] }
+pub type DayRoute { first: Start, parts: [DayPart; 4] }
 
 // A night's service runs past midnight.
 table Opening | time: Int {
@@ -58,10 +58,10 @@ pub type Day {
 }
 
 // A route's lines in a timetable, its departures, and those of them that follow a break.
-type Played { lines: Text, departures: List<Int>, fresh_starts: List<Int> }
+pub type Played { pub lines: Text, pub departures: List<Int>, fresh_starts: List<Int> }
 
 // Finds the departures by watching every minute.
-fn DayRoute.play(self, opens: Int) -> Played {
+pub fn DayRoute.play(self, opens: Int) -> Played {
   var now = opens + @first, lines = "first {written(now)}", due = now, departures = List<Int>()
   var fresh_starts = List<Int>()
   for part in @parts {

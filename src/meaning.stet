@@ -96,3 +96,13 @@ spec fn give_timetable(all: [Section], timetable: Timetable) -> Bool {
       section.gives_transfer(timetable.transfers[i], timetable.routes)
     }
 }
+
+spec fn file_lines(input: [u8]) -> List<List<u8>> {
+  (if input.starts_with("\u{feff}") { input[3..] } else { input }).parts('\n')
+}
+
+// A blank line or a comment.
+spec fn says_nothing(bytes: [u8]) -> Bool {
+  bytes.utf8() is some(written)
+    and (unicode.words(written).size == 0 or unicode.words(written)[0][0] == '#')
+}

@@ -45,9 +45,19 @@ pub fn parse(input: [u8]) -> Timetable {
 
 // Returns each line that isn't blank or a comment.
 fn lines_of(input: [u8]) -> List<Line> {
+  claim if succeeds {
+    every index, bytes in file_lines(input) {
+      says_nothing(bytes) or any line in result { line.number == index + 1 }
+    }
+  }
+
   without_mark = input.strip_prefix("\u{feff}") else input
   var found = List<Line>()
   for index, bytes in without_mark.split('\n').list() {
+    invariant every done in 0..index {
+      says_nothing(file_lines(input)[done]) or any line in found { line.number == done + 1 }
+    }
+
     written = bytes.utf8() else fail Mistake { line: index + 1, message: "the line isn't UTF-8" }
 
     // An editor may show this as two lines, and the second would be lost in a comment or a name.
