@@ -79,6 +79,10 @@ fn read_cards(file: cli.FileOrDash, options: CardOptions) -> List<Card> {
 }
 
 fn run(command: Command) {
+  // No advice is printed from a timetable that was refused.
+  claim before io.with_stdout(_) { timetable.parse returned _ }
+  claim never uses Stdout except [io.with_stdout]
+
   pages = match command {
     :cards(file, options) => read_cards(file, options).map(card => wording.card_text(card))
     :expand(file, options) => read_cards(file, options).map(card => wording.expanded_text(card))

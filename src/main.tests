@@ -138,6 +138,14 @@ test "a bad timetable exits with 1, and a missing one with 2" with scenarios {
   })
 }
 
+test "no command prints anything if any part of the timetable is wrong" with scenarios {
+  command = each("cards -", "expand -", "cycles -", "departures -", "cards - --from Bus --to Ferry")
+  with_tool(() => {
+    expect run_command(command, input: small + "\nconnect Ferry -> Bus\nride 20\nmargin 3")
+      == refused(1, "-:13: a `walk` line is missing below this one")
+  })
+}
+
 test "a reader that goes away ends the tool with 141" with scenarios {
   with_tool(() => {
     process = start_command("departures small")

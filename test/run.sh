@@ -25,5 +25,11 @@ expect_text out '9:00, 9:20, 9:40, 10:00'
 expect_exit 2 "$PROGRAM" departures missing
 expect_text err 'no such file or folder'
 
+# A card that was cut short may lack its last connection, so that mustn't look like success.
+if [ -w /dev/full ]; then
+  expect_exit 3 sh -c '"$PROGRAM" departures small > /dev/full'
+  expect_text err 'the output is incomplete'
+fi
+
 expect_exit 0 "$PROGRAM" --help
 expect_text out usage
