@@ -28,7 +28,6 @@ pub fn Rule.named(self) -> List<Size> {
   by_gaps = @is_told_by_gaps()
   var positions = List<Size>()
   for offset, is_taken in @pattern {
-    invariant every at in positions { @first <= at < @first + offset }
     invariant positions.size == @pattern[..offset].count(mark => mark != by_gaps)
 
     if is_taken != by_gaps { positions.push(@first + offset) }

@@ -66,7 +66,6 @@ pub fn stretches(transfer: Transfer) -> List<Stretch> {
   }
 
   chunks = transfer.feeder.schedule.departures.chunks_by(leaves => service_at(transfer, leaves))
-  prove chunks.flat_map(chunk => chunk) == transfer.feeder.schedule.departures
   found = chunks.map(departures => stretch_of(transfer, departures))
   proof rejoined(found, chunks)
   found

@@ -72,6 +72,7 @@ pub fn Schedule.new(spells: [Spell]) -> Schedule {
 
   var schedule = Schedule {}
   for at, spell in spells {
+    // The earlier spells are done, and all their departures come before this one's.
     invariant schedule.departures == departures_of(spells[..at])
     invariant every time in schedule.departures { at > 0 and time <= spells[at - 1].closes() }
 
@@ -80,6 +81,8 @@ pub fn Schedule.new(spells: [Spell]) -> Schedule {
     while spell.interval_after(time) is some(interval) {
       invariant spell.first <= time <= spell.closes()
       invariant schedule.departures.last() == time
+
+      // What's listed before `time`, with what's still to come, is all up to the end of this spell.
       invariant schedule.departures[..schedule.departures.size - 1] + spell.departures_from(time)
         == departures_of(spells[..at + 1])
 

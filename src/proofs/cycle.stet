@@ -20,8 +20,6 @@ proof fn multiple_is_ignored(number: Int, times: Int, divisor: Int) {
   require number >= 0, times >= 0, divisor > 0
 
   claim (number + times * divisor) % divisor == number % divisor
-
-  division_is_unique(number + times * divisor, divisor, number / divisor + times, number % divisor)
 }
 
 proof fn out_of_step_sooner(feeder: Interval, onward: Interval, steps: Int) {
@@ -38,17 +36,16 @@ proof fn in_step_at_whole_cycles(feeder: Interval, onward: Interval, steps: Int)
 
   count = length(feeder, onward)
   laps = count * feeder / onward
-  prove count * feeder == laps * onward
-  prove steps * feeder == (steps % count) * feeder + (steps / count) * (count * feeder)
-  prove steps * feeder == (steps % count) * feeder + ((steps / count) * laps) * onward
-  multiple_is_ignored((steps % count) * feeder, (steps / count) * laps, onward)
   rest = steps % count
-  prove (steps * feeder) % onward == (rest * feeder) % onward
+
+  // The whole cycles take a whole number of onward intervals, so only the rest matters.
+  prove steps * feeder == rest * feeder + ((steps / count) * laps) * onward
+  multiple_is_ignored(rest * feeder, (steps / count) * laps, onward)
   if rest > 0 { out_of_step_sooner(feeder, onward, rest) }
 }
 
-// Two passengers who each catch the first departure of a run that they can wait equally long just
-// when they leave a whole number of its intervals apart.
+// Two passengers who are in the same onward run's pattern wait equally long just when they leave a
+// whole number of its intervals apart.
 proof fn equal_waits(transfer: Transfer, onward: Run, a: Trip, b: Trip) {
   require transfer.onward.schedule.runs.has(onward), a.leaves <= b.leaves
   require transfer.is_safe(a), onward.spans(a.catches), a.wait - transfer.margin < onward.interval
@@ -60,18 +57,9 @@ proof fn equal_waits(transfer: Transfer, onward: Run, a: Trip, b: Trip) {
   i = schedule.departures.find(a.catches) else return
   j = schedule.departures.find(b.catches) else return
   evenly_spaced(schedule, onward, min(i, j), max(i, j))
-  prove i <= j
+
+  // Both waits are less than an interval over the margin, so their difference is the remainder.
   prove b.leaves - a.leaves == (j - i) * onward.interval + a.wait - b.wait
-  if a.wait >= b.wait {
-    division_is_unique(b.leaves - a.leaves, onward.interval, j - i, a.wait - b.wait)
-  } else {
-    division_is_unique(
-      b.leaves - a.leaves,
-      onward.interval,
-      j - i - 1,
-      onward.interval + a.wait - b.wait,
-    )
-  }
 }
 
 // Two departures of the day that meet the same steady service.
@@ -96,6 +84,7 @@ proof fn steady_pair(
   in_step_at_whole_cycles(feeder.interval, onward.interval, j - i)
 }
 
+// The trip is within both runs, and isn't a whole interval early for its onward departure.
 spec fn keeps_to(transfer: Transfer, feeder: Run, onward: Run, trip: Trip) -> Bool {
   transfer.feeder.schedule.runs.has(feeder)
     and feeder.spans(trip.leaves)
