@@ -67,6 +67,12 @@ pub fn stretches(transfer: Transfer) -> List<Stretch> {
 
   chunks = transfer.feeder.schedule.departures.chunks_by(leaves => service_at(transfer, leaves))
   found = chunks.map(departures => stretch_of(transfer, departures))
+
+  // Stating this for each chunk keeps the proof quick.
+  prove every i, stretch in found {
+    stretch.departures == chunks[i] and stretch.is_true_of(transfer)
+  }
+
   proof rejoined(found, chunks)
   found
 }
