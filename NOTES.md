@@ -5,6 +5,8 @@
   at the stop. So a limit below the margin recommends nothing.
 - **When does an interval change, if no departure falls on the boundary?** Taken as after the next
   departure: the gap after a departure is the interval of the part of the day that it leaves in.
+  So a long interval can pass over a short part of the day, whose `every` line then adds no departure.
+  That's accepted, and isn't taken as a mistake.
 - **Must the last workable connection meet the waiting limit?** Taken as no. It only has to leave
   the walk and the margin, and the card says when its wait is over the limit.
 
@@ -31,4 +33,6 @@
   connection, the command lists those that there are and exits with 2.
 - A line ends with LF or CR LF. Any other line break inside one, such as a lone CR, is a mistake, even
   in a comment, since what follows it would look like a line and not be read as one.
+- `#` only begins a comment at the start of a line. Later on it's part of a name or a vehicle, as in
+  `Bus #12`, and after a number or a time it's a mistake.
 - A file with no `connect` line is a mistake for every command but `departures`.

@@ -64,16 +64,24 @@ read, and 3 if output was lost.
 
 ## What's proved, and what's tested
 
-Given each route's departures, these are proved for every timetable and waiting limit:
-- Each trip in an expanded card is between real departures, leaves the whole walk and the safety
-  margin, and has a wait within the limit. No departure that meets the limit is left out.
-- A card's last connection leaves the walk and the margin too, and no later departure does. A card
-  has one whenever any departure works.
-- The cycle of two intervals is the fewest departures that bring the routes into the same step again.
+These are proved for every timetable and waiting limit. The last column says where each proof stops.
 
-These are only tested, mostly against a minute-by-minute model on generated days:
-- Reading the file, and turning intervals into departures.
-- The printed words. A test follows each card's text as a passenger would, both by counting buses and
-  by the clock, and has to end up with exactly the good ones.
-- Dividing the day into stretches, and that the waits in each repeat at its cycle and no sooner.
-- That cards come out short, which has examples but no model.
+| About | Proved | Only tested |
+|-|-|-|
+| Reading | In an accepted file, only blank lines and comments are skipped. Every other line gives its route or connection just the name, vehicle, time or minutes that it says, and there are no other routes or connections. Nothing goes to standard output from a file that's refused. | Splitting each line into its keyword and the rest, once and in order, which is where these proofs start. That a good file is accepted, and that a refusal names the right line. |
+| Departures | A route's departures are exactly those that its `first`, `every` and `then` lines give. They're in order, and none falls before the service starts, in a break or after it ends. | The printed list. |
+| Cards | Each trip in an expanded card is between real departures, leaves the whole walk and the safety margin, catches the earliest departure that it safely can, and has a wait within the limit. No departure that meets the limit is left out, repeated or out of order. A card's rules don't overlap, they begin and end on good departures, and those that count departures cover evenly spaced ones. | The card's words, and the rows of `expand`. That cards come out short has examples but no model. |
+| The last connection | Every card has one whenever any departure works. It leaves the walk and the margin, it catches the earliest departure that it safely can, and no later one works. | Its words, and that it's printed apart from the rest. |
+| Cycles | Each departure is in one stretch of the day, with its true wait, or else is truly too late. In a stretch that has a cycle, departures are evenly spaced, and two have the same wait just when they're a whole number of cycles apart. | What `cycles` prints. That a cycle is found wherever both routes keep an interval. |
+| Crashes | No command can panic, on any input. That doesn't cover running out of memory. | Time, on the fullest possible day. |
+
+The options, and the exit codes, are only tested too.
+
+Choosing a card's rules is only proved not to panic. Each rule is checked as the card is made, and
+one that couldn't be worded truly is left out, which makes the card longer but not wrong. A test
+checks that this doesn't happen on generated days.
+
+The tests of printed pages read them back, and compare them with a minute-by-minute model of a
+generated day. One follows each card as a passenger would, both by counting buses and by the clock,
+and has to end up with exactly the good ones. Others write whole timetables in many layouts, and read
+them back or spoil one line.
