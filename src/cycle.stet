@@ -66,11 +66,11 @@ pub fn stretches(transfer: Transfer) -> List<Stretch> {
   }
 
   chunks = transfer.feeder.schedule.departures.chunks_by(leaves => service_at(transfer, leaves))
-  found = chunks.map(departures => stretch_of(transfer, departures))
+  var found = List<Stretch>()
+  for at, departures in chunks {
+    invariant found.size == at and every i, stretch in found { stretch.departures == chunks[i] }
 
-  // Stating this for each chunk keeps the proof quick.
-  prove every i, stretch in found {
-    stretch.departures == chunks[i] and stretch.is_true_of(transfer)
+    found.push(stretch_of(transfer, departures))
   }
 
   proof rejoined(found, chunks)

@@ -16,12 +16,6 @@ proof fn evenly_spaced(schedule: Schedule, run: Run, i: Int, j: Int) {
   if i < j { evenly_spaced(schedule, run, i, j - 1) }
 }
 
-proof fn multiple_is_ignored(number: Int, times: Int, divisor: Int) {
-  require number >= 0, times >= 0, divisor > 0
-
-  claim (number + times * divisor) % divisor == number % divisor
-}
-
 proof fn out_of_step_sooner(feeder: Interval, onward: Interval, steps: Int) {
   require 0 < steps < length(feeder, onward)
 
@@ -40,7 +34,6 @@ proof fn in_step_at_whole_cycles(feeder: Interval, onward: Interval, steps: Int)
 
   // The whole cycles take a whole number of onward intervals, so only the rest matters.
   prove steps * feeder == rest * feeder + ((steps / count) * laps) * onward
-  multiple_is_ignored(rest * feeder, (steps / count) * laps, onward)
   if rest > 0 { out_of_step_sooner(feeder, onward, rest) }
 }
 
