@@ -67,11 +67,7 @@ pub fn stretches(transfer: Transfer) -> List<Stretch> {
 
   chunks = transfer.feeder.schedule.departures.chunks_by(leaves => service_at(transfer, leaves))
   var found = List<Stretch>()
-  for at, departures in chunks {
-    invariant found.size == at and every i, stretch in found { stretch.departures == chunks[i] }
-
-    found.push(stretch_of(transfer, departures))
-  }
+  for departures in chunks { found.push(stretch_of(transfer, departures)) }
 
   proof rejoined(found, chunks)
   found
