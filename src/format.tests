@@ -132,3 +132,11 @@ test "a line that's given twice is refused" (file: File, place: u16) {
   is_heading = line.starts_with("route") or line.starts_with("connect")
   file.expect_blame(lines, if is_heading { at } else { at + 1 })
 }
+
+test "a route is refused just when a part of its day would be lost" (routes: [DayRoute; 20]) {
+  for route in routes {
+    played = route.play(0, may_lose_parts: true)
+    text = "route A; {played.lines}".replace("; ", "\n")
+    expect blamed_line(text) == played.lost_line.map(line => line + 1)
+  }
+}

@@ -58,15 +58,27 @@ pub type Day {
 }
 
 // A route's lines in a timetable, its departures, and those of them that follow a break.
-pub type Played { pub lines: Text, pub departures: List<Int>, fresh_starts: List<Int> }
+// `lost_line` counts from 1 to the first line whose part of the day was due a departure and got
+// none.
+pub type Played {
+  pub lines: Text,
+  pub departures: List<Int>,
+  pub lost_line: Int?,
+  fresh_starts: List<Int>,
+}
 
-// Finds the departures by watching every minute.
-pub fn DayRoute.play(self, opens: Int) -> Played {
+// Finds the departures by watching every minute. Unless `may_lose_parts`, a part that would be lost
+// is lengthened to reach its first departure.
+pub fn DayRoute.play(self, opens: Int, may_lose_parts: Bool = false) -> Played {
   var now = opens + @first, lines = "first {written(now)}", due = now, departures = List<Int>()
-  var fresh_starts = List<Int>()
+  var fresh_starts = List<Int>(), lost_line: Int? = none
   for part in @parts {
-    until = now + 1 + part.half_hours * 30 + part.odd_minutes
+    var until = now + 1 + part.half_hours * 30 + part.odd_minutes
+    is_lost = now + part.frequency.minutes <= until <= due
+    if is_lost and not may_lose_parts { until = due + 1 }
     lines.add("; every {part.frequency.minutes} until {written(until)}")
+    if is_lost and may_lose_parts and lost_line is none { lost_line = lines.count("; ") + 1 }
+
     while now < until {
       if now == due {
         departures.push(now)
@@ -86,7 +98,7 @@ pub fn DayRoute.play(self, opens: Int) -> Played {
   }
 
   if now == due { departures.push(now) }
-  Played { lines, departures, fresh_starts }
+  Played { lines, departures, lost_line, fresh_starts }
 }
 
 // Returns the minutes from each departure to the next, unless there's a break between them.

@@ -68,6 +68,26 @@ spec fn Section.gives_spells(self, spells: [Spell]) -> Bool {
   }
 }
 
+// Whenever a part of the day lasts as long as its own interval, something leaves in it.
+spec fn Section.is_served_by(self, departures: [Time]) -> Bool {
+  timed = @lines.filter(line => line.keyword != "vehicle")
+  every i in 1..timed.size {
+    if timed[i - 1].ends() is some(from)
+        and timed[i].step() is :repeats(interval, until)
+        and from + interval <= until {
+      any time in departures { from <= time < until }
+    }
+  }
+}
+
+spec fn Line.ends(self) -> Int? {
+  match @step() {
+    :starts(at) => at
+    :repeats(_, until) => until
+    :nonsense => none
+  }
+}
+
 // The heading names the route, and each line below it gives the vehicle or some of the departures.
 spec fn Section.gives_route(self, route: Route) -> Bool {
   route.name == @heading.value
@@ -78,6 +98,7 @@ spec fn Section.gives_route(self, route: Route) -> Bool {
         or line.keyword == "every"
         or line.keyword == "then"
     })
+    and @is_served_by(route.schedule.departures)
     and any spells: List<Spell> {
       @gives_spells(spells) and route.schedule.departures == schedule.departures_of(spells)
     }
