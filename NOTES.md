@@ -5,8 +5,9 @@
   at the stop. So a limit below the margin recommends nothing.
 - **When does an interval change, if no departure falls on the boundary?** Taken as after the next
   departure: the gap after a departure is the interval of the part of the day that it leaves in.
-  So a long interval can pass over a short part of the day, whose `every` line then adds no departure.
-  That's accepted, and isn't taken as a mistake.
+  So after a 7:00, `every 60 until 7:30` and `every 10 until 9:00` give 8:00, 8:10 and so on. The
+  alternative is a departure on each boundary, here 7:30, 7:40, 7:50 too. A file is refused if a
+  whole part would lose its service this way, and the alternative would accept it.
 - **Must the last workable connection meet the waiting limit?** Taken as no. It only has to leave
   the walk and the margin, and the card says when its wait is over the limit.
 

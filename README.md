@@ -57,7 +57,8 @@ read, and 3 if output was lost.
 - A route's times are at the stop where the passenger gets on. Each has to be later than the one
   before, so write times past midnight as 24:00 to 47:59.
 - `every` gives the interval in minutes for a part of the day. The gap after a departure is the
-  interval of the part that it leaves in. Nothing leaves after the last `until`.
+  interval of the part that it leaves in. Nothing leaves after the last `until`. It's a mistake if a
+  part lasts as long as its own interval, but the gap before it is so long that nothing leaves in it.
 - `then` starts the service afresh, after a break. With no `every` below it, it's a single departure.
 - `vehicle` is the card's word for a departure, and is optional.
 - `ride`, `walk` and `margin` are whole minutes, and all three are required.
@@ -69,7 +70,7 @@ These are proved for every timetable and waiting limit. The last column says whe
 | About | Proved | Only tested |
 |-|-|-|
 | Reading | In an accepted file, only blank lines and comments are skipped. Every other line gives its route or connection just the name, vehicle, time or minutes that it says, and there are no other routes or connections. Nothing goes to standard output from a file that's refused. | Splitting each line into its keyword and the rest, once and in order, which is where these proofs start. That a good file is accepted, and that a refusal names the right line. |
-| Departures | A route's departures are exactly those that its `first`, `every` and `then` lines give. They're in order, and none falls before the service starts, in a break or after it ends. | The printed list. |
+| Departures | A route's departures are exactly those that its `first`, `every` and `then` lines give. They're in order, and none falls before the service starts, in a break or after it ends. A part of the day that lasts as long as its interval has a departure, which is checked on every file. | The printed list. |
 | Cards | Each trip in an expanded card is between real departures, leaves the whole walk and the safety margin, catches the earliest departure that it safely can, and has a wait within the limit. No departure that meets the limit is left out, repeated or out of order. A card's rules don't overlap, they begin and end on good departures, and those that count departures cover evenly spaced ones. | The card's words, and the rows of `expand`. That cards come out short has examples but no model. |
 | The last connection | Every card has one whenever any departure works. It leaves the walk and the margin, it catches the earliest departure that it safely can, and no later one works. | Its words, and that it's printed apart from the rest. |
 | Cycles | Each departure is in one stretch of the day, with its true wait, or else is truly too late. In a stretch that has a cycle, departures are evenly spaced, and two have the same wait just when they're a whole number of cycles apart. | What `cycles` prints. That a cycle is found wherever both routes keep an interval. |

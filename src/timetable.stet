@@ -16,7 +16,7 @@ type Line { number: Int, keyword: Text, value: Text }
 type Section { heading: Line, lines: List<Line> = [] }
 
 pub fn parse(input: [u8]) -> Timetable {
-  // No line of an accepted timetable is ignored or misread.
+  // An accepted timetable is just what its lines say.
   claim if succeeds {
     divide(sections(lines_of(input)), lines_of(input))
       and give_timetable(sections(lines_of(input)), result)
@@ -115,7 +115,36 @@ fn Section.route(self) -> Route {
     fail line.mistake("expected a word such as bus or ferry")
   }
 
-  Route { name, vehicle: vehicle?.value else "departure", schedule: Schedule(@spells()) }
+  route = Route { name, vehicle: vehicle?.value else "departure", schedule: Schedule(@spells()) }
+  @refuse_lost_parts(route.schedule.departures)
+  route
+}
+
+// A long interval can reach right past the next part of the day, whose service would then vanish.
+fn Section.refuse_lost_parts(self, departures: [Time]) {
+  claim if succeeds { @is_served_by(departures) }
+
+  timed = @lines.filter(line => line.keyword != "vehicle")
+  var from: Time = 0
+  for at, line in timed {
+    invariant at == 0 or timed[at - 1].ends() == from
+
+    if line.keyword != "every" {
+      from = line.time(line.value)
+      continue
+    }
+
+    part = line.part_after(from)
+    if from + part.interval <= part.until
+        and not departures.any(time => from <= time < part.until) {
+      fail line.mistake(
+        "nothing would leave from {clock.show(from)} to {clock.show(part.until)}, because of the "
+          + "interval before it (end that part on its last departure, and begin this one with `then`)"
+      )
+    }
+
+    from = part.until
+  }
 }
 
 fn Section.spells(self) -> List<Spell> {
@@ -135,10 +164,7 @@ fn Section.spells(self) -> List<Spell> {
     if line.keyword == "then" {
       spells.push(Spell { first: line.time_after(spell.end(), line.value) })
     } else {
-      words = line.value.words().list()
-      [minutes, "until", time] = words else fail line.mistake("expected `every MINUTES until TIME`")
-      part = Part { interval: line.interval(minutes), until: line.time_after(spell.end(), time) }
-      spell.parts.push(part)
+      spell.parts.push(line.part_after(spell.end()))
     }
   }
 
@@ -210,6 +236,14 @@ fn Line.time_after(self, earlier: Time, word: Str) -> Time {
   }
 
   time
+}
+
+fn Line.part_after(self, earlier: Time) -> Part {
+  claim if succeeds and @keyword == "every" { @step() == :repeats(result.interval, result.until) }
+
+  words = @value.words().list()
+  [minutes, "until", time] = words else fail @mistake("expected `every MINUTES until TIME`")
+  Part { interval: @interval(minutes), until: @time_after(earlier, time) }
 }
 
 fn Line.interval(self, word: Str) -> Interval {

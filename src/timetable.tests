@@ -90,7 +90,7 @@ test "service can't start afresh inside a part of the day" {
 test "a part of the day can't be lost to the long interval before it" {
   expect mistake_in("route A\nfirst 6:00\nevery 60 until 22:10\nevery 10 until 22:50")
     == "4: nothing would leave from 22:10 to 22:50, because of the interval before it "
-      + "(use `then` to say when this part's first departure is)"
+      + "(end that part on its last departure, and begin this one with `then`)"
 }
 
 test "a mistake in a connection is refused with its line" {
