@@ -123,6 +123,20 @@ test "a cycle is given wherever both routes keep an interval, for as long as the
   }
 }
 
+test "a ferry whose sailings are listed one by one still has its cycle" {
+  ferry = "first 9:30; then 10:00; then 10:30; then 11:00"
+  expect cycles(bus_to_ferry("first 9:00; every 10 until 10:40", ferry)).lines()[2..] == [
+    "9:00 to 10:40: Bus every 10 minutes, Ferry every 30",
+    "  The cycle is 30 minutes (3 departures). Waits: 12, 2, 22.",
+  ]
+}
+
+test "waits that repeat without a steady interval aren't said to have no cycle" {
+  ferry = "first 9:20; then 9:40; then 10:20; then 10:40; then 11:20; then 11:40"
+  expect cycles(bus_to_ferry("first 9:00; every 20 until 11:20", ferry)).lines()[2..]
+    == ["9:00 to 11:20: outside the regular service", "  Waits: 2, 2, 22, 2, 2, 22, 2, 2."]
+}
+
 test "the printed departures are the route's" (day: Day) {
   page = departures(day.transfer().feeder)
   expect page.starts_with("Bus\n===\n")
