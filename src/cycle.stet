@@ -2,7 +2,7 @@
 part proofs/cycle
 
 import ./clock { Interval, Minutes, Time }
-import ./schedule { Run, Schedule }
+import ./schedule { Run, Schedule, are_even }
 import ./transfer { Transfer, Trip }
 
 // Returns how many feeder departures go by before the two routes are in the same step again.
@@ -53,6 +53,15 @@ pub spec fn Stretch.has_cycle(self, count: Interval, gap: Interval) -> Bool {
   }
 }
 
+// The passenger leaves on one of three evenly spaced departures, and is ready for the onward route
+// in a gap between three of its own.
+pub spec fn meets_even_service(transfer: Transfer, leaves: Int) -> Bool {
+  (feeder, onward) = (transfer.feeder.schedule.departures, transfer.onward.schedule.departures)
+  ready = leaves + transfer.ride + transfer.walk + transfer.margin
+  (any i in 2..feeder.size { are_even(feeder, i) and feeder[i - 2] <= leaves <= feeder[i] })
+    and any i in 2..onward.size { are_even(onward, i) and onward[i - 2] < ready <= onward[i] }
+}
+
 // Divides the feeder's day wherever either route's frequency changes.
 pub fn stretches(transfer: Transfer) -> List<Stretch> {
   claim result.flat_map(stretch => stretch.departures) == transfer.feeder.schedule.departures
@@ -62,6 +71,13 @@ pub fn stretches(transfer: Transfer) -> List<Stretch> {
   claim every stretch in result {
     if stretch.service is :steady(feeder, onward) {
       stretch.has_cycle(length(feeder.interval, onward.interval), feeder.interval)
+    }
+  }
+
+  // A cycle is found wherever both routes keep an interval.
+  claim every stretch in result {
+    every leaves in stretch.departures {
+      if meets_even_service(transfer, leaves) { stretch.service is :steady(_, _) }
     }
   }
 
@@ -82,6 +98,7 @@ fn stretch_of(transfer: Transfer, departures: [Time]) -> Stretch {
   proved require are_consecutive(departures, transfer.feeder.schedule.departures)
 
   claim result.departures == departures and result.is_true_of(transfer)
+  claim result.service == service_at(transfer, departures[0])
   claim if result.service is :steady(feeder, onward) {
     result.has_cycle(length(feeder.interval, onward.interval), feeder.interval)
   }
@@ -97,6 +114,7 @@ fn stretch_of(transfer: Transfer, departures: [Time]) -> Stretch {
 
 fn service_at(transfer: Transfer, leaves: Time) -> Service {
   claim (result is :too_late) == not transfer.is_workable(leaves)
+  claim if meets_even_service(transfer, leaves) { result is :steady(_, _) }
   claim if result is :steady(feeder, onward) {
     transfer.trip(leaves) is some(trip) and keeps_to(transfer, feeder, onward, trip)
   }

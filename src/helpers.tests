@@ -101,18 +101,21 @@ pub fn DayRoute.play(self, opens: Int, may_lose_parts: Bool = false) -> Played {
   Played { lines, departures, lost_line, fresh_starts }
 }
 
-// Returns the minutes from each departure to the next, unless there's a break between them.
+// Returns the minutes from each departure to the next, unless there's a break between them. A gap
+// that's the same as one beside it is no break.
 fn Played.gaps(self) -> Map<Int, Int> {
   var found = Map<Int, Int>()
   for at in 1..@departures.size {
     (before, after) = (@departures[at - 1], @departures[at])
-    if not @fresh_starts.has(after) { found[before] = after - before }
+    gap = after - before
+    is_repeated = @departures.get(at - 2) == before - gap or @departures.get(at + 1) == after + gap
+    if is_repeated or not @fresh_starts.has(after) { found[before] = gap }
   }
 
   found
 }
 
-fn written(time: Int) -> Text { "{time / 60}:{(time % 60).zero_pad(2)}" }
+pub fn written(time: Int) -> Text { "{time / 60}:{(time % 60).zero_pad(2)}" }
 
 pub fn Day.buses(self) -> List<Int> { @bus.play(@opening.time).departures }
 pub fn Day.ferries(self) -> List<Int> { @ferry.play(@opening.time).departures }

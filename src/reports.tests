@@ -131,6 +131,29 @@ test "a ferry whose sailings are listed one by one still has its cycle" {
   ]
 }
 
+type Gap = Int where 1 <= it <= 90
+type Steady { gap: Gap, is_listed: [Bool; 12] }
+
+// Gives each later departure a line of its own, which is a `then` if it's one of those listed.
+fn Steady.lines(self, first: Int) -> Text {
+  var lines = "first {helpers.written(first)}"
+  for at, is_listed in @is_listed {
+    time = helpers.written(first + (at + 1) * @gap)
+    lines.add(if is_listed { "; then {time}" } else { "; every {@gap} until {time}" })
+  }
+
+  lines
+}
+
+fn Steady.plainly(self, first: Int) -> Text {
+  "first {helpers.written(first)}; every {@gap} until {helpers.written(first + 12 * @gap)}"
+}
+
+test "a steady service has the same cycles however it's written" (bus: Steady, ferry: Steady) {
+  expect cycles(bus_to_ferry(bus.lines(360), ferry.lines(385)))
+    == cycles(bus_to_ferry(bus.plainly(360), ferry.plainly(385)))
+}
+
 test "waits that repeat without a steady interval aren't said to have no cycle" {
   ferry = "first 9:20; then 9:40; then 10:20; then 10:40; then 11:20; then 11:40"
   expect cycles(bus_to_ferry("first 9:00; every 20 until 11:20", ferry)).lines()[2..]

@@ -21,6 +21,11 @@ pub type Schedule { pub readonly departures: List<Time> = [], pub readonly runs:
   // A run's interval is really kept, with no departure missing and none in between.
   claim every run in @runs { run.describes(@departures) }
 
+  // Three evenly spaced departures are in one run, however the timetable writes them.
+  claim every i in 2..@departures.size {
+    if are_even(@departures, i) { is_in_a_run(@runs, @departures[i - 2], @departures[i]) }
+  }
+
 // The terms in which the rules are claimed. The code doesn't use them.
 pub spec fn Spell.closes(self) -> Int {
   if @parts.size == 0 { @first } else { @parts[@parts.size - 1].until }
@@ -55,6 +60,16 @@ pub spec fn Run.describes(self, departures: [Time]) -> Bool {
         i + 1 < departures.size and departures[i + 1] == time + @interval
       }
     }
+}
+
+// The departure at `i` and the two before it are evenly spaced.
+pub spec fn are_even(departures: [Time], i: Int) -> Bool {
+  2 <= i < departures.size
+    and departures[i] - departures[i - 1] == departures[i - 1] - departures[i - 2]
+}
+
+pub spec fn is_in_a_run(runs: [Run], from: Int, to: Int) -> Bool {
+  any run in runs { run.first <= from and to <= run.last }
 }
 
 pub fn Schedule.new(spells: [Spell]) -> Schedule {
