@@ -10,6 +10,9 @@
   whole part would lose its service this way, and the alternative would accept it.
 - **Must the last workable connection meet the waiting limit?** Taken as no. It only has to leave
   the walk and the margin, and the card says when its wait is over the limit.
+- **Should `cycles` find a cycle in uneven departures, such as :20 and :40 past each hour?** Taken as
+  no, since the spec gives each route an interval. It lists their waits as outside the regular
+  service. The alternative is to search the waits themselves for a cycle.
 
 ## Rules that must always hold
 1. A connection that I'm told to take leaves me my whole walk and the safety margin.
@@ -24,6 +27,7 @@
   margin counts as missed, and the wait runs to the next.
 - A timetable is one day's service, and doesn't wrap: a late bus never meets the next morning's first
   ferry. Times past midnight are printed as `0:20 (next day)`.
+- In `cycles`, the gap before a `then` is a break, unless it's the same as the gap before or after it.
 - A card's rules don't overlap. One that counts buses covers only evenly spaced ones, and counts
   those that it says to skip. Only "any bus" runs on through a change in the bus's frequency.
 - A pattern becomes a rule only if each departure that it names comes round again, and it's easier to

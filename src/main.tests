@@ -57,7 +57,7 @@ test "cycles gives each stretch's cycle and waits" with scenarios {
     Bus to Ferry
     ============
     8:50: outside the regular service
-      No cycle. Waits: 37.
+      Waits: 37.
     9:00 to 10:30: Bus every 10 minutes, Ferry every 25
       The cycle is 50 minutes (5 departures). Waits: 27, 17, 7, 22, 12.
     """

@@ -52,7 +52,7 @@ fn pattern(stretch: Stretch) -> Text? {
 
       "The cycle is {length}{cut_short}. Waits: {waits.first_items(count).join(", ")}."
     }
-    :irregular => "No cycle. Waits: {waits.join(", ")}."
+    :irregular => "Waits: {waits.join(", ")}."
     :too_late => none
   }
 }

@@ -46,8 +46,7 @@ fn check_waits(page: Str, buses: [Int], waits: Map<Int, Int>) {
     } else if told.intervals() is some((bus_gap, ferry_gap)) {
       check_cycle(told, within, waits, bus_gap * ferry_gap / bus_gap.gcd(ferry_gap))
     } else {
-      expect told.service == "outside the regular service"
-        and told.pattern.starts_with(" No cycle.")
+      expect told.service == "outside the regular service" and told.pattern.starts_with(" Waits: ")
       expect told.waits() == within.map(bus => waits[bus])
     }
   }

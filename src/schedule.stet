@@ -14,7 +14,7 @@ pub data Spell { first: Time, parts: List<Part> = [] }
 // next one's first.
 pub data Run { first: Time, last: Time, interval: Interval }
 
-pub type Schedule { pub readonly departures: List<Time> = [], pub readonly runs: List<Run> = [] }
+pub type Schedule { pub readonly departures: List<Time>, pub readonly runs: List<Run> }
   // Cards count departures, so they have to be in order and none may be listed twice.
   claim every i in 1..@departures.size { @departures[i - 1] < @departures[i] }
 
@@ -85,45 +85,70 @@ pub fn Schedule.new(spells: [Spell]) -> Schedule {
   claim never panics
   claim terminates
 
-  var schedule = Schedule {}
+  var departures = List<Time>()
   for at, spell in spells {
     // The earlier spells are done, and all their departures come before this one's.
-    invariant schedule.departures == departures_of(spells[..at])
-    invariant every time in schedule.departures { at > 0 and time <= spells[at - 1].closes() }
+    invariant departures == departures_of(spells[..at])
+    invariant every time in departures { at > 0 and time <= spells[at - 1].closes() }
+    invariant every i in 1..departures.size { departures[i - 1] < departures[i] }
 
     var time = spell.first
-    schedule.add(time)
+    departures.push(time)
     while spell.interval_after(time) is some(interval) {
       invariant spell.first <= time <= spell.closes()
-      invariant schedule.departures.last() == time
+      invariant departures.last() == time
+      invariant every i in 1..departures.size { departures[i - 1] < departures[i] }
 
       // What's listed before `time`, with what's still to come, is all up to the end of this spell.
-      invariant schedule.departures[..schedule.departures.size - 1] + spell.departures_from(time)
+      invariant departures[..departures.size - 1] + spell.departures_from(time)
         == departures_of(spells[..at + 1])
 
-      schedule.add(time + interval)
-      schedule.extend_runs(Run { first: time, last: time + interval, interval })
       time += interval
+      departures.push(time)
     }
   }
 
-  schedule
+  Schedule { runs: runs_in(departures, spells), departures }
 }
 
-fn Schedule.add(edit self, time: Time) {
-  require @departures.is_empty() or @departures[@departures.size - 1] < time
+// The gap before a spell is a break, unless it's the same as a gap beside it.
+fn runs_in(departures: [Time], spells: [Spell]) -> List<Run> {
+  proved require every i in 1..departures.size { departures[i - 1] < departures[i] }
 
-  @departures.push(time)
-}
-
-fn Schedule.extend_runs(edit self, step: Run) {
-  proved require step.describes(@departures)
-
-  if edit @runs.last() is some(run) and run.last == step.first and run.interval == step.interval {
-    run.last = step.last
-  } else {
-    @runs.push(step)
+  claim every run in result { run.describes(departures) }
+  claim every i in 2..departures.size {
+    if are_even(departures, i) { is_in_a_run(result, departures[i - 2], departures[i]) }
   }
+
+  var runs = List<Run>()
+  for at in 1..departures.size {
+    invariant every run in runs { run.describes(departures) }
+    invariant every i in 2..at {
+      if are_even(departures, i) { is_in_a_run(runs, departures[i - 2], departures[i]) }
+    }
+
+    // If the next gap repeats the one before it, there's a run for it to extend.
+    invariant if are_even(departures, at) {
+      runs.last() is some(run)
+        and run.first <= departures[at - 2]
+        and run.last == departures[at - 1]
+        and run.interval == departures[at] - departures[at - 1]
+    }
+
+    (first, last) = (departures[at - 1], departures[at])
+    interval = last - first
+    is_repeated = (at >= 2 and departures[at - 2] == first - interval)
+      or (at + 1 < departures.size and departures[at + 1] == last + interval)
+    if not is_repeated and spells.any(spell => spell.first == last) { continue }
+
+    if edit runs.last() is some(run) and run.last == first and run.interval == interval {
+      run.last = last
+    } else {
+      runs.push(Run { first, last, interval })
+    }
+  }
+
+  runs
 }
 
 pub fn Run.spans(self, time: Time) -> Bool { @first <= time <= @last }

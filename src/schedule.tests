@@ -34,6 +34,11 @@ test "service can run to the last minute" {
 
 test "parts with the same interval make one run" {
   parts = [(10, 20), (10, 40), (30, 80)].map(((interval, until)) => Part { interval, until })
-  expect Schedule([Spell { first: 0, parts }, Spell { first: 100 }]).runs
+  expect Schedule([Spell { first: 0, parts }, Spell { first: 101 }]).runs
     == [Run { first: 0, last: 40, interval: 10 }, Run { first: 40, last: 70, interval: 30 }]
+}
+
+test "a departure that keeps the interval carries on the run, even if it begins a spell" {
+  morning = Spell { first: 0, parts: [Part { interval: 30, until: 70 }] }
+  expect Schedule([morning, Spell { first: 90 }]).runs == [Run { first: 0, last: 90, interval: 30 }]
 }
