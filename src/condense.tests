@@ -52,6 +52,19 @@ test "a long cycle in which every wait is good is just any bus" {
     == "0-26 x, except []"
 }
 
+test "a pattern that's a shorter one over again is told as the shorter one" {
+  // The later interval suggests a cycle of nine buses, and every third bus is good.
+  transfer = bus_to_ferry(
+    "first 6:46; every 8 until 9:10",
+    "first 6:01; every 25 until 10:11; every 9 until 11:00",
+    walk: 9,
+    margin: 5,
+  )
+
+  expect card_for(transfer, 15).rules
+    == [Rule { first: 0, last: 18, pattern: [true, false, false] }]
+}
+
 test "rules are in order, start and end on good departures, and never add to the effort" (
   day: Day,
   max_wait: u8,
