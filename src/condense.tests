@@ -90,3 +90,28 @@ test "the card keeps each rule that's chosen, and what a rule names comes round 
   expect card_for(day.transfer(), max_wait % 45).rules == rules
   expect rules.all(rule => rule.named().all(at => at + rule.pattern.size <= rule.last))
 }
+
+fn check_cycles(made: Card) {
+  for rule in made.rules {
+    // The advice doesn't repeat sooner than the card says.
+    for sooner in 1..rule.pattern.size {
+      expect rule.pattern[sooner..] + rule.pattern[..sooner] != rule.pattern
+    }
+  }
+}
+
+test "each rule has the cycle that it states" (day: Day, max_wait: u8) {
+  check_cycles(card_for(day.transfer(), max_wait % 45))
+}
+
+// Intervals that drift against each other give patterns that nearly repeat, and the ferry's later
+// interval gives a cycle to try on them. Generated days seldom have both.
+test "each rule has the cycle that it states, where the routes drift" {
+  (bus_gap, ferry_gap, later_gap) = (each(4..16), each(24, 25, 29, 41), each(6, 9, 14, 45))
+  transfer = bus_to_ferry(
+    "first 6:00; every {bus_gap} until 10:00",
+    "first 6:21; every {ferry_gap} until 10:30; every {later_gap} until 13:00",
+  )
+
+  for max_wait in 2..ferry_gap { check_cycles(card_for(transfer, max_wait)) }
+}
