@@ -87,14 +87,15 @@ fn try_rules(edit plans: List<Plan>, good: [Bool], first: Size, stride: Interval
   claim every i, plan in plans { 0 <= plan.effort <= (old plans)[i].effort }
 
   if first + stride >= good.size { return }
-  rule = Rule { first, last: good.size - 1, pattern: good[first..first + stride] }
+  pattern = shortest_cycle(good[first..first + stride])
+  rule = Rule { first, last: good.size - 1, pattern }
   named = rule.named()
   var effort = rule_effort + time_effort * (named.size + if rule.is_told_by_gaps() { 1 } else { 0 })
 
   // It's only a pattern if each departure that it names comes round again.
-  earliest_last = named[named.size - 1] + stride
+  earliest_last = named[named.size - 1] + pattern.size
   var easiest = plans[first].effort, easiest_last: Size? = none
-  for at in first + stride..good.size {
+  for at in first + pattern.size..good.size {
     if effort >= easiest { break }
     if rule.covers(at) != good[at] {
       effort += if good[at] { time_effort } else { skip_effort }
@@ -107,4 +108,15 @@ fn try_rules(edit plans: List<Plan>, good: [Bool], first: Size, stride: Interval
   if easiest_last is some(last) {
     plans[first] = Plan { effort: easiest, rule: Rule { ..rule, last } }
   }
+}
+
+// Returns the shortest start of `marks` that gives them all when it's repeated.
+fn shortest_cycle(marks: [Bool]) -> [Bool] {
+  for size in 1..marks.size {
+    if marks.size % size == 0 and marks[size..] == marks[..marks.size - size] {
+      return marks[..size]
+    }
+  }
+
+  marks
 }
