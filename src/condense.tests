@@ -65,6 +65,21 @@ test "a pattern that's a shorter one over again is told as the shorter one" {
     == [Rule { first: 0, last: 18, pattern: [true, false, false] }]
 }
 
+test "a rule doesn't name a bus only to take back its one repeat" {
+  // The 2:14 is good, and nine buses later the 2:59 isn't.
+  transfer = bus_to_ferry(
+    "first 1:04; every 5 until 3:29",
+    "first 1:02; every 24 until 4:02; every 45 until 5:00",
+    ride: 3,
+    walk: 8,
+    margin: 3,
+  )
+
+  made = card_for(transfer, 15)
+  (good_bus, bad_bus) = (14, 23)
+  expect not (made.exceptions.has(bad_bus) and made.rules.any(rule => rule.named().has(good_bus)))
+}
+
 test "rules are in order, start and end on good departures, and never add to the effort" (
   day: Day,
   max_wait: u8,
