@@ -112,6 +112,13 @@ fn check_cycles(made: Card) {
     for sooner in 1..rule.pattern.size {
       expect rule.pattern[sooner..] + rule.pattern[..sooner] != rule.pattern
     }
+
+    // What's said of a named bus holds again on some later turn, with no exception.
+    for named in rule.named() {
+      size = rule.pattern.size
+      later_turns = List.filled_by((rule.last - named) / size, turn => named + (turn + 1) * size)
+      expect later_turns.any(at => not made.exceptions.has(at))
+    }
   }
 }
 
