@@ -93,7 +93,11 @@ fn try_rules(edit plans: List<Plan>, good: [Bool], first: Size, stride: Interval
   var effort = rule_effort + time_effort * (named.size + if rule.is_told_by_gaps() { 1 } else { 0 })
 
   // It's only a pattern if each departure that it names comes round again.
-  earliest_last = named[named.size - 1] + pattern.size
+  var earliest_last = first
+  for at in named {
+    earliest_last = max(earliest_last, next_repeat(good, at, pattern.size) else return)
+  }
+
   var easiest = plans[first].effort, easiest_last: Size? = none
   for at in first + pattern.size..good.size {
     if effort >= easiest { break }
@@ -108,6 +112,17 @@ fn try_rules(edit plans: List<Plan>, good: [Bool], first: Size, stride: Interval
   if easiest_last is some(last) {
     plans[first] = Plan { effort: easiest, rule: Rule { ..rule, last } }
   }
+}
+
+// Returns the first departure, a whole number of cycles after `at`, that's as good or bad as it is.
+fn next_repeat(good: [Bool], at: Size, stride: Interval) -> Size? {
+  proved require at < good.size
+
+  for later in at + stride..good.size by stride {
+    if good[later] == good[at] { return later }
+  }
+
+  none
 }
 
 // Returns the shortest start of `marks` that gives them all when it's repeated.
