@@ -130,6 +130,16 @@ test "--from and --to choose connections, whatever their case" with scenarios {
   })
 }
 
+test "--from and --to find a route by its name as the file spaces it" with scenarios {
+  name = "Night{each("  ", "\t", "\u{a0}", "\u{202f}", "\u{3000}")}Line"
+  (option, route) = each(("--from", "Bus"), ("--to", "Ferry"))
+  input = small.replace(route, name)
+  with_tool(() => {
+    chosen = run_command("cards - {option} '{name}'", input: input)
+    expect chosen == run_command("cards -", input: input) and chosen.exit_code == 0
+  })
+}
+
 test "a bad timetable exits with 1, and a missing one with 2" with scenarios {
   with_tool(() => {
     expect run_command("departures -", input: "\nroute")
