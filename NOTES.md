@@ -34,8 +34,9 @@
   remember than a list.
 - The last connection is also in the card's advice, if it meets the limit.
 - A card with nothing to recommend, or no workable connection, says so and isn't an error.
-- `connect` needs a route's name exactly, while `--from` and `--to` ignore case. If they match no
-  connection, the command lists those that there are and exits with 2.
+- Any run of spaces in a name counts as one. Otherwise `connect` needs a route's name exactly, while
+  `--from` and `--to` ignore case. If they match no connection, the command lists those that there
+  are and exits with 2.
 - A line ends with LF or CR LF. Any other line break inside one, such as a lone CR, is a mistake, even
   in a comment, since what follows it would look like a line and not be read as one.
 - `#` only begins a comment at the start of a line. Later on it's part of a name or a vehicle, as in

@@ -69,8 +69,10 @@ fn read_transfers(file: cli.FileOrDash, choice: Choice) -> List<Transfer> {
   chosen
 }
 
+// A timetable's names have had their spacing tidied, so the wanted one needs the same.
 fn is_wanted(name: Str, wanted: Text?) -> Bool {
-  unicode.name_key(name) == unicode.name_key(wanted else return true)
+  words = unicode.words(wanted else return true)
+  unicode.name_key(name) == unicode.name_key(words.join(" "))
 }
 
 fn read_cards(file: cli.FileOrDash, options: CardOptions) -> List<Card> {
