@@ -13,13 +13,21 @@
 - **Should `cycles` find a cycle in uneven departures, such as :20 and :40 past each hour?** Taken as
   no, since the spec gives each route an interval. It lists their waits as outside the regular
   service. The alternative is to search the waits themselves for a cycle.
+- **May a card use a pattern that only nearly repeats?** Taken as yes, since its advice is still exact.
+  A bus every 10 minutes and a ferry every 29 can give "every third bus", which "repeats every 30
+  minutes" for as long as the rule lasts, while `cycles` says that the waits take 290. The alternative
+  is to allow only the waits' own cycle, which would turn such rules into lists.
+- **Is a `connect` that's given twice, or from a route to itself, a mistake?** Taken as no, since two
+  could be for a quick and a slow walker. Each gets a card, with the same title. The alternative is to
+  refuse them.
 
 ## Rules that must always hold
 1. A connection that I'm told to take leaves me my whole walk and the safety margin.
 2. A card gives exactly the departures within my waiting limit: none that keeps me longer, and no
    good one left out.
 3. I'm always told the last connection that works, apart from the rest, and no later one works.
-4. The waits really do repeat after the cycle that I'm told, and no sooner.
+4. The waits really do repeat after the cycle that `cycles` tells me, and no sooner. So does a rule's
+   advice, after the minutes that its card gives.
 5. A timetable that can't be understood is refused, with its line, and no advice is guessed from it.
 
 ## Other rules
@@ -30,8 +38,8 @@
 - In `cycles`, the gap before a `then` is a break, unless it's the same as the gap before or after it.
 - A card's rules don't overlap. One that counts buses covers only evenly spaced ones, and counts
   those that it says to skip. Only "any bus" runs on through a change in the bus's frequency.
-- A pattern becomes a rule only if each departure that it names comes round again, and it's easier to
-  remember than a list.
+- A pattern becomes a rule only if each departure that it names comes round again with no
+  exception, and it's easier to remember than a list.
 - The last connection is also in the card's advice, if it meets the limit.
 - A card with nothing to recommend, or no workable connection, says so and isn't an error.
 - Any run of spaces in a name counts as one. Otherwise `connect` needs a route's name exactly, while

@@ -32,7 +32,7 @@ runs from the end of the walk to the onward departure, so it includes the safety
 `--to` choose connections by route, for all but `departures`. FILE may be `-`, for standard input.
 
 It exits with 1 for a mistake in the timetable, 2 for a bad command line or a file that can't be
-read, and 3 if output was lost.
+read, 3 if output was lost, and 141 if a pipe's reader went away.
 
 ## The timetable
 
@@ -69,9 +69,9 @@ These are proved for every timetable and waiting limit. The last column says whe
 
 | About | Proved | Only tested |
 |-|-|-|
-| Reading | In an accepted file, only blank lines and comments are skipped. Every other line gives its route or connection just the name, vehicle, time or minutes that it says, and there are no other routes or connections. Nothing goes to standard output from a file that's refused. | Splitting each line into its keyword and the rest, once and in order, which is where these proofs start. That a good file is accepted, and that a refusal names the right line. |
+| Reading | In an accepted file, only blank lines and comments are skipped. Every other line gives its route or connection just the name, vehicle, time or minutes that it says, and there are no other routes or connections. Nothing goes to standard output from a file with a mistake in one of its lines. | Splitting each line into its keyword and the rest, once and in order, which is where these proofs start. That a good file is accepted, and that a refusal names the right line. |
 | Departures | A route's departures are exactly those that its `first`, `every` and `then` lines give. They're in order, and none falls before the service starts, in a break or after it ends. A part of the day that lasts as long as its interval has a departure, which is checked on every file. | The printed list. |
-| Cards | Each trip in an expanded card is between real departures, leaves the whole walk and the safety margin, catches the earliest departure that it safely can, and has a wait within the limit. No departure that meets the limit is left out, repeated or out of order. A card's rules don't overlap, they begin and end on good departures, and those that count departures cover evenly spaced ones. | The card's words, and the rows of `expand`. That cards come out short has examples but no model. |
+| Cards | Each trip in an expanded card is between real departures, leaves the whole walk and the safety margin, catches the earliest departure that it safely can, and has a wait within the limit. No departure that meets the limit is left out, repeated or out of order. A card's rules don't overlap, they begin and end on good departures, and those that count departures cover evenly spaced ones. | The card's words, and the rows of `expand`. That a rule's advice repeats no sooner than it says, and that each departure it names comes round again. That cards come out short has examples but no model. |
 | The last connection | Every card has one whenever any departure works. It leaves the walk and the margin, it catches the earliest departure that it safely can, and no later one works. | Its words, and that it's printed apart from the rest. |
 | Cycles | Each departure is in one stretch of the day, with its true wait, or else is truly too late. In a stretch that has a cycle, departures are evenly spaced, and two have the same wait just when they're a whole number of cycles apart. A cycle is found wherever each route has three evenly spaced departures around the trip. | What `cycles` prints. That a stretch lasts for as long as both intervals do. |
 | Crashes | No command can panic, on any input. That doesn't cover running out of memory. | Time, on the fullest possible day. |
