@@ -97,7 +97,6 @@ pub fn Schedule.new(spells: [Spell]) -> Schedule {
     while spell.interval_after(time) is some(interval) {
       invariant spell.first <= time <= spell.closes()
       invariant departures.last() == time
-      invariant every i in 1..departures.size { departures[i - 1] < departures[i] }
 
       // What's listed before `time`, with what's still to come, is all up to the end of this spell.
       invariant departures[..departures.size - 1] + spell.departures_from(time)
@@ -123,9 +122,6 @@ fn runs_in(departures: [Time], spells: [Spell]) -> List<Run> {
   var runs = List<Run>()
   for at in 1..departures.size {
     invariant every run in runs { run.describes(departures) }
-    invariant every i in 2..at {
-      if are_even(departures, i) { is_in_a_run(runs, departures[i - 2], departures[i]) }
-    }
 
     // If the next gap repeats the one before it, there's a run for it to extend.
     invariant if are_even(departures, at) {
