@@ -1,25 +1,7 @@
 # Notes
 
 ## Open questions
-- **Does the safety margin count as waiting?** Taken as yes, since the passenger spends it standing
-  at the stop. So a limit below the margin recommends nothing.
-- **When does an interval change, if no departure falls on the boundary?** Taken as after the next
-  departure: the gap after a departure is the interval of the part of the day that it leaves in.
-  So after a 7:00, `every 60 until 7:30` and `every 10 until 9:00` give 8:00, 8:10 and so on. The
-  alternative is a departure on each boundary, here 7:30, 7:40, 7:50 too. A file is refused if a
-  whole part would lose its service this way, and the alternative would accept it.
-- **Must the last workable connection meet the waiting limit?** Taken as no. It only has to leave
-  the walk and the margin, and the card says when its wait is over the limit.
-- **Should `cycles` find a cycle in uneven departures, such as :20 and :40 past each hour?** Taken as
-  no, since the spec gives each route an interval. It lists their waits as outside the regular
-  service. The alternative is to search the waits themselves for a cycle.
-- **May a card use a pattern that only nearly repeats?** Taken as yes, since its advice is still exact.
-  A bus every 10 minutes and a ferry every 29 can give "every third bus", which "repeats every 30
-  minutes" for as long as the rule lasts, while `cycles` says that the waits take 290. The alternative
-  is to allow only the waits' own cycle, which would turn such rules into lists.
-- **Is a `connect` that's given twice, or from a route to itself, a mistake?** Taken as no, since two
-  could be for a quick and a slow walker. Each gets a card, with the same title. The alternative is to
-  refuse them.
+None.
 
 ## Rules that must always hold
 1. A connection that I'm told to take leaves me my whole walk and the safety margin.
@@ -29,8 +11,30 @@
 4. The waits really do repeat after the cycle that `cycles` tells me, and no sooner. So does a rule's
    advice, after the minutes that its card gives.
 5. A timetable that can't be understood is refused, with its line, and no advice is guessed from it.
+6. Every recommendation, time, wait and cycle is true for the ride in force when my departure leaves.
+7. Any departure before the last connection either connects or is named in the card's warning, and
+   never both.
 
 ## Other rules
+- The safety margin counts as waiting, so a limit below the margin recommends nothing.
+- If no departure falls on the boundary between two parts of the day, the interval changes after the
+  next one. So after a 7:00, `every 60 until 7:30` and `every 10 until 9:00` give 8:00, 8:10 and so on.
+- The last connection needn't meet the waiting limit. The card says when its wait is over it.
+- `cycles` finds no cycle in uneven departures, such as :20 and :40 past each hour. It lists their
+  waits as outside the regular service.
+- A card may use a pattern that only nearly repeats, since its advice is still exact. A bus every 10
+  minutes and a ferry every 29 can give "every third bus", which "repeats every 30 minutes" for as long
+  as the rule lasts, while `cycles` says that the waits take 290.
+- A `connect` may be given twice, or from a route to itself. Each gets its own card.
+- A `ride` line with more than one word after `ride` is read as a period, so a badly written one is
+  refused at its own line, wherever the plain ride is.
+- On a card, each period has its own line, in time order, even if its minutes are the same as the
+  plain ride's or the next period's. The line names its first and last departures, or its only one.
+- A card's rule may run on through a change of ride. If it has to skip a departure that misses the last
+  onward one, its note says that in place of a wait.
+- In `cycles`, a stretch ends where the ride's minutes differ from one departure to the next, and not
+  just because a period does. A "too late" stretch names no ride, isn't split by one, and may be
+  followed by departures that work.
 - A passenger takes the earliest onward departure that leaves the margin. One that leaves inside the
   margin counts as missed, and the wait runs to the next.
 - A timetable is one day's service, and doesn't wrap: a late bus never meets the next morning's first
