@@ -1,7 +1,8 @@
 // Writes whole timetables in all the ways that README.md allows, and reads them back. The reader's
 // proofs say nothing of which files it accepts, or of the line that it blames.
-import ./helpers { DayRoute }
+import ./helpers { DayPeriods, DayRoute }
 import ./timetable
+import ./transfer { Period }
 
 // Some of these differ only by case, begin with another, or look like a keyword or a comment.
 const names: List<Text> = ["Bus", "bus", "Bus 1", "Bus 12", "#7", "route", "Färja - Ö", "A-", ">B"]
@@ -9,7 +10,18 @@ const names: List<Text> = ["Bus", "bus", "Bus 1", "Bus 12", "#7", "route", "Fär
 type Minutes = Int where 0 <= it <= 2879
 type Service { route: DayRoute, vehicle_at: u8? }
 type Services = List<Service> where 1 <= it.size <= 4
-type Link { from: u8, to: u8, ride: Minutes, walk: Minutes, margin: Minutes, order: u8, place: u8 }
+
+type Link {
+  from: u8,
+  to: u8,
+  ride: Minutes,
+  periods: DayPeriods,
+  walk: Minutes,
+  margin: Minutes,
+  order: u8,
+  place: u8,
+}
+
 type Links = List<Link> where it.size <= 4
 
 table Style | above: Str        | indent: Str | space: Str | ending: Str {
@@ -33,9 +45,13 @@ fn File.lines(self) -> List<Text> {
     for link in @links_in_order().filter(link => @place_of(link) == place) {
       terms: List<Text> = ["ride {link.ride}", "walk {link.walk}", "margin {link.margin}"]
       all.push("connect {@name(link.from)} -> {@name(link.to)}")
-      for turn in 0..3 {
-        all.push(terms[(Int(link.order) + turn * (1 + link.order % 2)) % 3])
+      var below =
+        List.filled_by(3, turn => terms[(Int(link.order) + turn * (1 + link.order % 2)) % 3])
+      for at, period in @periods_of(link) {
+        below.insert(link.periods[at].place % (below.size + 1), helpers.period_line(period))
       }
+
+      all.extend(below)
     }
 
     service = @services.get(place) else continue
@@ -46,6 +62,13 @@ fn File.lines(self) -> List<Text> {
   }
 
   all
+}
+
+fn File.periods_of(self, link: Link) -> List<Period> {
+  helpers.periods_among(
+    @services[link.from % @services.size].route.play(0).departures,
+    link.periods,
+  )
 }
 
 fn File.place_of(self, link: Link) -> Int { link.place % (@services.size + 1) }
@@ -90,6 +113,7 @@ test "a timetable reads back as it was written" (file: File, ends_abruptly: Bool
     expect transfer.feeder == found.routes[file.name(link.from)]
     expect transfer.onward == found.routes[file.name(link.to)]
     expect (transfer.ride, transfer.walk, transfer.margin) == (link.ride, link.walk, link.margin)
+    expect transfer.periods.sorted_by(period => period.from) == file.periods_of(link)
   }
 }
 

@@ -1,7 +1,7 @@
 // Builds routes and transfers for tests.
 import ./card { Rule }
 import ./timetable
-import ./transfer { Transfer }
+import ./transfer { Period, Transfer }
 
 // Each route is given as its lines in a timetable, with "; " between them.
 pub fn bus_to_ferry(
@@ -116,6 +116,39 @@ fn Played.gaps(self) -> Map<Int, Int> {
 }
 
 pub fn written(time: Int) -> Text { "{time / 60}:{(time % 60).zero_pad(2)}" }
+
+// The makings of a period. It passes over some buses and then spans some, and may start before its
+// first bus and end after its last. `place` says where its line goes.
+pub type DayPeriod {
+  passed_over: Few,
+  length: Few,
+  before: Few,
+  after: Few,
+  ride: Start,
+  pub place: u8,
+}
+
+pub type DayPeriods = List<DayPeriod> where it.size <= 4
+
+// Returns periods in time order, for as long as there are buses left for them.
+pub fn periods_among(buses: [Int], sketches: [DayPeriod]) -> List<Period> {
+  var periods = List<Period>(), next = 0, free_from = 0
+  for sketch in sketches {
+    if next == buses.size { break }
+    first = next + sketch.passed_over % (buses.size - next)
+    next = first + 1 + sketch.length % (buses.size - first)
+    if first > 0 { free_from = max(free_from, buses[first - 1] + 1) }
+    from = max(buses[first] - sketch.before, free_from)
+    free_from = min(buses[next - 1] + 1 + sketch.after, buses.get(next) else 2879)
+    periods.push(Period { ride: sketch.ride, from, until: free_from })
+  }
+
+  periods
+}
+
+pub fn period_line(period: Period) -> Text {
+  "ride {period.ride} from {written(period.from)} until {written(period.until)}"
+}
 
 pub fn Day.buses(self) -> List<Int> { @bus.play(@opening.time).departures }
 pub fn Day.ferries(self) -> List<Int> { @ferry.play(@opening.time).departures }

@@ -156,6 +156,31 @@ test "no command prints anything if any part of the timetable is wrong" with sce
   })
 }
 
+test "every command refuses a bad period, and periods with no plain ride" with scenarios {
+  command = each("cards", "expand", "cycles", "departures")
+  routes = "route Bus\n vehicle bus\n first 6:00\n every 30 until 24:30\n"
+    + "route Ferry\n vehicle ferry\n first 6:35\n every 30 until 25:05\nconnect Bus -> Ferry\n"
+  (terms, message) = each(
+    (
+      "ride 14; walk 4; margin 2; ride 22 from 8:00 until 9:30; ride 19 from 7:00 until 8:01",
+      "14: this period overlaps the one on line 13",
+    ),
+    (
+      "ride 14; walk 4; margin 2; ride 9 from 0:00 until 1:00",
+      "13: Bus has no departure in this period (past midnight, 0:30 is 24:30)",
+    ),
+    (
+      "walk 4; margin 2; ride 22 from 0:00 until 47:59",
+      "9: a `ride` line is missing below this one (a period doesn't replace it)",
+    ),
+  )
+
+  with_tool(() => {
+    expect run_command("{command} -", input: routes + terms.replace("; ", "\n"))
+      == refused(1, "-:{message}")
+  })
+}
+
 test "a reader that goes away ends the tool with 141" with scenarios {
   with_tool(() => {
     process = start_command("departures small")

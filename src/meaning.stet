@@ -11,21 +11,41 @@ spec fn divide(all: [Section], lines: [Line]) -> Bool {
   }
 }
 
-// The heading names the two routes, and each line below it gives the ride, the walk or the margin.
-// None of those is left to a default.
+// The heading names the two routes, and each line below it gives a period, the plain ride, the walk
+// or the margin. None of the last three is left to a default.
 spec fn Section.gives_transfer(self, transfer: Transfer, routes: Map<Text, Route>) -> Bool {
   @heading.value.cut_text("->") is (from, some(to))
     and routes.get(from.trim()) == transfer.feeder
     and routes.get(to.trim()) == transfer.onward
-    and @has("ride")
+    and @gives_periods(transfer.periods)
+    and (any line in @lines { line.keyword == "ride" and not line.is_about_a_period() })
     and @has("walk")
     and @has("margin")
     and every line in @lines {
       minutes = line.value.parse_digits(10)
-      (line.keyword == "ride" and minutes == transfer.ride)
+      line.is_about_a_period()
+        or (line.keyword == "ride" and minutes == transfer.ride)
         or (line.keyword == "walk" and minutes == transfer.walk)
         or (line.keyword == "margin" and minutes == transfer.margin)
     }
+}
+
+spec fn Line.is_about_a_period(self) -> Bool { @keyword == "ride" and @value.bytes.has(' ') }
+
+// There's a period for each line that's about one, and no other.
+spec fn Section.gives_periods(self, periods: [Period]) -> Bool {
+  written = @lines.filter(line => line.is_about_a_period())
+  periods.size == written.size and every i, line in written { line.gives_period(periods[i]) }
+}
+
+spec fn Line.gives_period(self, period: Period) -> Bool {
+  words = @value.word_list()
+  words.size == 5
+    and words[0].parse_digits(10) == period.ride
+    and words[1] == "from"
+    and clock.time_written(words[2]) == period.from
+    and words[3] == "until"
+    and clock.time_written(words[4]) == period.until
 }
 
 spec fn Section.has(self, keyword: Str) -> Bool {

@@ -4,7 +4,7 @@ part meaning
 import unicode
 import ./clock { Interval, Minutes, Time }
 import ./schedule { Part, Route, Schedule, Spell }
-import ./transfer { Transfer }
+import ./transfer { Period, Transfer, are_sound }
 
 pub data Timetable { routes: Map<Text, Route>, transfers: List<Transfer> }
 
@@ -178,14 +178,45 @@ fn Section.transfer(self, routes: Map<Text, Route>) -> Transfer {
     @heading.value.cut_text("->") else fail @heading.mistake("expected `connect ROUTE -> ROUTE`")
   @allow_only(["ride", "walk", "margin"])
 
-  // None of these has a default, so that a forgotten line can't shorten anyone's transfer.
-  Transfer {
-    feeder: @heading.route_named(from.trim(), routes),
-    onward: @heading.route_named(to.trim(), routes),
-    ride: @required("ride").minutes(),
-    walk: @required("walk").minutes(),
-    margin: @required("margin").minutes(),
+  feeder = @heading.route_named(from.trim(), routes)
+  onward = @heading.route_named(to.trim(), routes)
+  periods = @periods(feeder)
+  plain = Section { heading: @heading, lines: @lines.filter(line => not line.is_period()) }
+  if not periods.is_empty() and plain.single("ride") is none {
+    fail @heading.mistake("a `ride` line is missing below this one (a period doesn't replace it)")
   }
+
+  // None of these has a default, so that a forgotten line can't shorten anyone's transfer.
+  ride = plain.required_minutes("ride")
+  walk = plain.required_minutes("walk")
+  margin = plain.required_minutes("margin")
+  Transfer(feeder, onward, ride, periods, walk, margin)
+}
+
+fn Section.periods(self, feeder: Route) -> List<Period> {
+  claim if succeeds {
+    @gives_periods(result) and are_sound(result, feeder.schedule.departures)
+  }
+
+  lines = @lines.filter(line => line.is_period())
+  var found = List<Period>()
+  for line in lines {
+    period = line.period()
+    if found.find_where(other => other.from < period.until and period.from < other.until)
+        is some(above) {
+      fail line.mistake("this period overlaps the one on line {lines[above].number}")
+    }
+
+    if not feeder.schedule.departures.any(leaves => period.spans(leaves)) {
+      fail line.mistake(
+        "{feeder.name} has no departure in this period (past midnight, 0:30 is 24:30)"
+      )
+    }
+
+    found.push(period)
+  }
+
+  found
 }
 
 fn Section.allow_only(self, keywords: [Str]) {
@@ -217,6 +248,11 @@ fn Section.single(self, keyword: Str) -> Line? {
 
 fn Section.required(self, keyword: Str) -> Line {
   @single(keyword) else fail @heading.mistake("a `{keyword}` line is missing below this one")
+}
+
+fn Section.required_minutes(self, keyword: Str) -> Minutes {
+  line = @required(keyword)
+  line.minutes(line.value)
 }
 
 fn Line.mistake(self, message: Str) -> Mistake { Mistake { line: @number, message } }
@@ -254,10 +290,32 @@ fn Line.interval(self, word: Str) -> Interval {
   fail @mistake("expected minutes from 1 to {clock.last_minute}, but found `{word}`")
 }
 
-fn Line.minutes(self) -> Minutes {
-  if @value.parse_digits(10) is some(number) and Minutes.of(number) is some(minutes) {
+// A badly written period counts too, or the plain ride below it would be blamed as a repeat.
+fn Line.is_period(self) -> Bool { @keyword == "ride" and @value.has(' ') }
+
+fn Line.period(self) -> Period {
+  claim if succeeds { @gives_period(result) }
+
+  words = @value.words().list()
+  [minutes, "from", start, "until", end] = words else {
+    // Something like `ride 14 minutes` was more likely meant as the plain ride.
+    if not words.has("from") and not words.has("until") { fail @not_minutes(@value) }
+    fail @mistake("expected `ride MINUTES from TIME until TIME`")
+  }
+
+  ride = @minutes(minutes)
+  from = @time(start)
+  Period { ride, from, until: @time_after(from, end) }
+}
+
+fn Line.minutes(self, word: Str) -> Minutes {
+  if word.parse_digits(10) is some(number) and Minutes.of(number) is some(minutes) {
     return minutes
   }
 
-  fail @mistake("expected minutes from 0 to {clock.last_minute}, but found `{@value}`")
+  fail @not_minutes(word)
+}
+
+fn Line.not_minutes(self, found: Str) -> Mistake {
+  @mistake("expected minutes from 0 to {clock.last_minute}, but found `{found}`")
 }

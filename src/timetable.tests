@@ -103,11 +103,67 @@ test "a mistake in a connection is refused with its line" {
     ("walk 4", "walk -4", "10: expected minutes from 0 to 2879, but found `-4`"),
     ("walk 4", "walk 4.5", "10: expected minutes from 0 to 2879, but found `4.5`"),
     ("walk 4", "walk 2880", "10: expected minutes from 0 to 2879, but found `2880`"),
+    ("ride 14", "ride 14 min", "11: expected minutes from 0 to 2879, but found `14 min`"),
     ("margin 2", "walk 1", "12: `walk` is given twice"),
     ("margin 2", "first 6:00", "12: expected one of ride, walk, margin, but found `first`"),
   )
 
   expect mistake_in(sample.replace(from, to)) == mistake
+}
+
+// The lines go on line 10, above the plain ride. The buses leave at 6:00, 6:10, 6:20, 6:50 and
+// 24:05.
+fn with_periods(lines: Str) -> Text { sample.replace("walk 4", "{lines}\nwalk 4") }
+
+test "periods may touch, and come in any order" {
+  lines =
+    "ride 22 from 6:10 until 6:11\nride 0 from 06:11 until 47:59\nride 14 from 0:00 until 6:10"
+  [only] = parse(with_periods(lines)).transfers else panic("expected one connection")
+  expect only.ride == 14
+  expect only.periods == [
+    Period { ride: 22, from: 370, until: 371 },
+    Period { ride: 0, from: 371, until: 2879 },
+    Period { ride: 14, from: 0, until: 370 },
+  ]
+}
+
+test "a mistake in a period is refused with its line" {
+  form = "expected `ride MINUTES from TIME until TIME`"
+  empty = "Bus #12 has no departure in this period (past midnight, 0:30 is 24:30)"
+  (period, message) = each(
+    ("22 from 6:00", form),
+    ("22 until 7:00", form),
+    ("from 6:00 until 7:00", form),
+    ("22 from 6:00 to 7:00", form),
+    ("22 until 7:00 from 6:00", form),
+    ("22 from 6:00 until 7:00 daily", form),
+    ("22 6:00-7:00", "expected minutes from 0 to 2879, but found `22 6:00-7:00`"),
+    ("2880 from 6:00 until 7:00", "expected minutes from 0 to 2879, but found `2880`"),
+    ("22 from 6 until 7:00", "expected a time from 0:00 to 47:59, but found `6`"),
+    ("22 from 6:00 until 48:00", "expected a time from 0:00 to 47:59, but found `48:00`"),
+    ("22 from 6:00 until 6:00", "6:00 isn't later than 6:00 (past midnight, 0:10 is 24:10)"),
+    ("22 from 23:00 until 0:30", "0:30 isn't later than 23:00 (past midnight, 0:10 is 24:10)"),
+    ("22 from 0:00 until 0:30", empty),
+    ("22 from 6:21 until 6:50", empty),  // Only the ferry leaves in it.
+  )
+
+  expect mistake_in(with_periods("ride {period}")) == "10: {message}"
+}
+
+test "a period that overlaps one above it is refused with its line" {
+  above = "ride 22 from 6:10 until 6:30\nride 9 from 24:00 until 25:00"
+  (from, until) =
+    each(("6:00", "6:11"), ("6:29", "7:00"), ("6:15", "6:25"), ("6:00", "7:00"), ("6:10", "6:30"))
+
+  expect mistake_in(with_periods("{above}\nride 22 from {from} until {until}"))
+    == "12: this period overlaps the one on line 10"
+}
+
+test "a connection with periods still needs just one plain ride" {
+  text = with_periods("ride 22 from 0:00 until 47:59")
+  expect mistake_in(text.replace("ride 14", ""))
+    == "9: a `ride` line is missing below this one (a period doesn't replace it)"
+  expect mistake_in(text.replace("margin 2", "ride 15")) == "13: `ride` is given twice"
 }
 
 test "damaged input is read or refused, without a panic or a hang" (at: u16, new_byte: u8?) {

@@ -2,9 +2,47 @@
 import ./clock { Minutes, Time }
 import ./schedule { Route }
 
+// Feeder departures that leave at or after `from`, and before `until`, take this ride.
+pub data Period { ride: Minutes, from: Time, until: Time }
+
+pub fn Period.spans(self, leaves: Time) -> Bool { @from <= leaves < @until }
+
 // A passenger rides the feeder, walks to the onward route's stop, and has to be there at least
 // `margin` minutes early.
-pub data Transfer { feeder: Route, onward: Route, ride: Minutes, walk: Minutes, margin: Minutes }
+pub type Transfer {
+  pub readonly feeder: Route,
+  pub readonly onward: Route,
+  pub readonly ride: Minutes,  // The plain ride, for departures that are in no period.
+  pub readonly periods: List<Period>,
+  pub readonly walk: Minutes,
+  pub readonly margin: Minutes,
+}
+  claim are_sound(@periods, @feeder.schedule.departures)
+
+// Each period has a departure, and no two overlap. They may be in any order.
+pub spec fn are_sound(periods: [Period], departures: [Time]) -> Bool {
+  (every period in periods {
+    any leaves in departures { period.from <= leaves < period.until }
+  })
+    and every j in 0..periods.size {
+      every i in 0..j {
+        periods[i].until <= periods[j].from or periods[j].until <= periods[i].from
+      }
+    }
+}
+
+pub fn Transfer.new(
+  feeder: Route,
+  onward: Route,
+  ride: Minutes,
+  periods: [Period],
+  walk: Minutes,
+  margin: Minutes,
+) -> Transfer {
+  proved require are_sound(periods, feeder.schedule.departures)
+
+  Transfer { feeder, onward, ride, periods, walk, margin }
+}
 
 // `wait` runs from the end of the walk to the onward departure, so it includes the margin.
 pub data Trip { leaves: Time, catches: Time, wait: Minutes }
