@@ -3,16 +3,17 @@ import ./card { Rule }
 import ./timetable
 import ./transfer { Period, Transfer }
 
-// Each route is given as its lines in a timetable, with "; " between them.
+// Each route, and the periods, are given as their lines in a timetable, with "; " between them.
 pub fn bus_to_ferry(
   bus: Str,
   ferry: Str,
   ride: Int = 14,
   walk: Int = 4,
   margin: Int = 2,
+  periods: Str = "",
 ) -> Transfer {
   text = "route Bus; vehicle bus; {bus}; route Ferry; vehicle ferry; {ferry}; "
-    + "connect Bus -> Ferry; ride {ride}; walk {walk}; margin {margin}"
+    + "connect Bus -> Ferry; ride {ride}; walk {walk}; margin {margin}; {periods}"
   parsed = timetable.parse(text.replace("; ", "\n")) catch e { panic("{e.message}") }
   parsed.transfers[0]
 }

@@ -50,8 +50,12 @@ pub data Trip { leaves: Time, catches: Time, wait: Minutes }
 pub fn Transfer.title(self) -> Text { "{@feeder.name} to {@onward.name}" }
 
 // The terms in which the rules are claimed. The code doesn't use them.
+pub spec fn Transfer.ride_in_force(self, leaves: Int) -> Int {
+  @periods.first_where(period => period.from <= leaves < period.until)?.ride else @ride
+}
+
 pub spec fn Transfer.time_to_spare(self, leaves: Int, catches: Int) -> Int {
-  catches - (leaves + @ride + @walk)
+  catches - (leaves + @ride_in_force(leaves) + @walk)
 }
 
 pub spec fn Transfer.is_workable(self, leaves: Int) -> Bool {
@@ -67,7 +71,7 @@ pub spec fn Transfer.meets_limit(self, leaves: Int, max_wait: Int) -> Bool {
 // The trip is to a real departure, leaves the whole walk and margin, and states its true wait.
 pub spec fn Transfer.is_safe(self, trip: Trip) -> Bool {
   @onward.schedule.departures.has(trip.catches)
-    and trip.leaves + @ride + @walk + @margin <= trip.catches
+    and trip.leaves + @ride_in_force(trip.leaves) + @walk + @margin <= trip.catches
     and trip.wait == @time_to_spare(trip.leaves, trip.catches)
 }
 
@@ -97,6 +101,18 @@ pub spec fn Transfer.ends_with(self, last: Trip?) -> Bool {
   }
 }
 
+// A ride goes by when the departure leaves, even if its period ends on the way.
+pub fn Transfer.ride_at(self, leaves: Time) -> Minutes {
+  claim result == @ride_in_force(leaves)
+  claim every period in @periods {
+    if period.from <= leaves < period.until { result == period.ride }
+  }
+
+  claim result == @ride or any period in @periods { period.from <= leaves < period.until }
+
+  @periods.first_where(period => period.spans(leaves))?.ride else @ride
+}
+
 // Returns the trip to the earliest onward departure that can be caught safely.
 pub fn Transfer.trip(self, leaves: Time) -> Trip? {
   claim (result is not none) == @is_workable(leaves)
@@ -104,7 +120,7 @@ pub fn Transfer.trip(self, leaves: Time) -> Trip? {
     trip.leaves == leaves and @is_safe(trip) and @is_earliest(trip)
   }
 
-  at_stop = leaves + @ride + @walk
+  at_stop = leaves + @ride_at(leaves) + @walk
   catches = try @onward.schedule.departures.first_where(time => time >= at_stop + @margin)
   Trip { leaves, catches, wait: catches - at_stop }
 }

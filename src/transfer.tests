@@ -22,3 +22,25 @@ test "the last connection needn't be to the last ferry" {
 test "there's no last connection if every bus is too late" {
   expect bus_to_ferry("first 1:41; then 47:59", ferries).last_trip() is none
 }
+
+test "a departure takes the ride of the period that it leaves in, or else the plain one" {
+  transfer = bus_to_ferry(
+    "first 0:00; every 1 until 1:00",
+    ferries,
+    periods: "ride 5 from 0:20 until 0:30; ride 45 from 0:10 until 0:20",
+  )
+
+  expect [9, 10, 19, 20, 29, 30].map(leaves => transfer.ride_at(leaves)) == [14, 45, 45, 5, 5, 14]
+  expect transfer.trip(19) == Trip { leaves: 19, catches: 90, wait: 22 }
+  expect transfer.trip(20) == Trip { leaves: 20, catches: 60, wait: 31 }
+}
+
+test "the last connection may be later than buses that are too slow" {
+  slow = bus_to_ferry(
+    "first 0:00; every 10 until 3:00",
+    ferries,
+    periods: "ride 60 from 1:00 until 1:40",
+  )
+  expect slow.trip(each(60, 90)) is none
+  expect slow.last_trip() == Trip { leaves: 100, catches: 120, wait: 2 }
+}

@@ -31,7 +31,7 @@ pub fn expanded_text(card: Card) -> Text {
     [transfer.feeder.name, "Get off", "End of walk", transfer.onward.name, "Wait"],
   ]
   for trip in trips {
-    gets_off = trip.leaves + transfer.ride
+    gets_off = trip.leaves + transfer.ride_at(trip.leaves)
     times: List<Time> = [trip.leaves, gets_off, gets_off + transfer.walk, trip.catches]
     rows.push(times.map(time => clock.show(time)) + ["{trip.wait}"])
   }
@@ -105,10 +105,6 @@ fn rule_notes(card: Card, rule: Rule) -> List<Text> {
   var notes = List<Text>()
   if rule.pattern.size > 1 { notes.push(by_the_clock(card, rule)) }
 
-  // A rule ends on a workable departure, and any earlier one reaches the same onward departure.
-  prove connects_from(card, rule.last)
-  prove every at in rule.first..=rule.last { connects_from(card, at) }
-
   within = card.exceptions.filter(at => rule.spans(at))
   for at in within.filter(at => rule.covers(at)) { notes.push(skip_note(card, at)) }
   added = within.filter(at => not rule.covers(at))
@@ -119,18 +115,13 @@ fn rule_notes(card: Card, rule: Rule) -> List<Text> {
   notes
 }
 
-// The departure at this position reaches some onward one, however long the wait.
-spec fn connects_from(card: Card, at: Size) -> Bool {
-  departures = card.transfer.feeder.schedule.departures
-  at < departures.size and card.transfer.is_workable(departures[at])
-}
-
 fn skip_note(card: Card, at: Size) -> Text {
-  proved require connects_from(card, at)
+  proved require at < card.transfer.feeder.schedule.departures.size
 
-  trip = card.transfer.trip(leaves(card, at)) else panic("a rule ends on a workable departure")
-  "Exception: don't take {name(card, at)}. You'd wait {trip.wait.with_noun("minute")} "
-    + "for the {clock.show(trip.catches)} {card.transfer.onward.vehicle}."
+  skip = "Exception: don't take {name(card, at)}."
+  onward = card.transfer.onward.vehicle
+  trip = card.transfer.trip(leaves(card, at)) else return "{skip} It misses the last {onward}."
+  "{skip} You'd wait {trip.wait.with_noun("minute")} for the {clock.show(trip.catches)} {onward}."
 }
 
 // Gives the rule's cycle in minutes, for a passenger who would rather not count departures.

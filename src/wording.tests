@@ -2,8 +2,9 @@ import ./condense
 import ./helpers { bus_to_ferry }
 
 // Returns the card without its line breaks.
-fn said(bus: Str, ferry: Str, max_wait: clock.Minutes) -> Text {
-  card_text(condense.card_for(bus_to_ferry(bus, ferry), max_wait)).words().list().join(" ")
+fn said(bus: Str, ferry: Str, max_wait: clock.Minutes, periods: Str = "") -> Text {
+  transfer = bus_to_ferry(bus, ferry, periods: periods)
+  card_text(condense.card_for(transfer, max_wait)).words().list().join(" ")
 }
 
 const every_ten = "first 9:00; every 10 until 15:00"
@@ -28,6 +29,26 @@ test "exceptions follow their rule" {
     "past the hour. Exception: don't take the 11:10. You'd wait 32 minutes for the 12:00 ferry. "
       + "Exception: you can also take the 10:50. Last"
   )
+}
+
+test "a rule runs on through a change of ride, and skips a bus that misses the last ferry" {
+  expect said(
+    every_ten,
+    half_hourly,
+    5,
+    "ride 15 from 10:00 until 10:05; ride 400 from 12:10 until 12:11",
+  )
+    .contains(
+      "* Take the 9:10 or every third bus after it, up to the 14:40. This repeats every 30 minutes: "
+        + "leave at :10 or :40 past the hour. Exception: don't take the 12:10. It misses the last ferry. Last"
+    )
+}
+
+test "an expansion gives each bus its own ride" {
+  transfer =
+    bus_to_ferry("first 9:00; then 9:10", half_hourly, periods: "ride 23 from 9:00 until 9:10")
+  expect expanded_text(condense.card_for(transfer, 5))
+    .contains("9:00     9:23         9:27   9:30     3\n9:10     9:24         9:28   9:30     2\n")
 }
 
 test "departures outside any rule are listed in their place" {
