@@ -22,21 +22,31 @@ pub fn length(feeder: Interval, onward: Interval) -> Interval {
 }
 
 pub type Service =
-  | steady(feeder: Run, onward: Run)
-  | irregular  // One of the routes isn't keeping to an interval, as before its first departure.
-  | too_late   // No onward departure can be caught.
+  | steady(feeder: Run, onward: Run, ride: Minutes)
+  // One of the routes isn't keeping to an interval, as before its first departure.
+  | irregular(ride: Minutes)
+  | too_late  // No onward departure can be caught.
+
+pub fn Service.ride(self) -> Minutes? {
+  match self {
+    :steady(_, _, ride) | :irregular(ride) => ride
+    :too_late => none
+  }
+}
 
 // Consecutive feeder departures that meet the same service on both routes.
 pub data Stretch { service: Service, departures: List<Time>, waits: List<Minutes> }
   where departures.size > 0
 
-// Each departure has its true wait, unless the stretch is too late, and then none of them works.
+// Each departure has its true ride and wait, unless the stretch is too late, and then none of them
+// works.
 pub spec fn Stretch.is_true_of(self, transfer: Transfer) -> Bool {
   opaque
   if @service is :too_late {
     every leaves in @departures { not transfer.is_workable(leaves) }
   } else {
     @waits.size == @departures.size
+      and (every leaves in @departures { @service.ride() == transfer.ride_in_force(leaves) })
       and every i, leaves in @departures { transfer.is_true_wait(leaves, @waits[i]) }
   }
 }
@@ -57,19 +67,19 @@ pub spec fn Stretch.has_cycle(self, count: Interval, gap: Interval) -> Bool {
 // in a gap between three of its own.
 pub spec fn meets_even_service(transfer: Transfer, leaves: Int) -> Bool {
   (feeder, onward) = (transfer.feeder.schedule.departures, transfer.onward.schedule.departures)
-  ready = leaves + transfer.ride + transfer.walk + transfer.margin
+  ready = leaves + transfer.ride_in_force(leaves) + transfer.walk + transfer.margin
   (any i in 2..feeder.size { are_even(feeder, i) and feeder[i - 2] <= leaves <= feeder[i] })
     and any i in 2..onward.size { are_even(onward, i) and onward[i - 2] < ready <= onward[i] }
 }
 
-// Divides the feeder's day wherever either route's frequency changes.
+// Divides the feeder's day wherever either route's frequency changes, or the ride does.
 pub fn stretches(transfer: Transfer) -> List<Stretch> {
   claim result.flat_map(stretch => stretch.departures) == transfer.feeder.schedule.departures
   claim every stretch in result { stretch.is_true_of(transfer) }
 
   // The waits really do repeat after the cycle, and no sooner.
   claim every stretch in result {
-    if stretch.service is :steady(feeder, onward) {
+    if stretch.service is :steady(feeder, onward, _) {
       stretch.has_cycle(length(feeder.interval, onward.interval), feeder.interval)
     }
   }
@@ -77,7 +87,7 @@ pub fn stretches(transfer: Transfer) -> List<Stretch> {
   // A cycle is found wherever both routes keep an interval.
   claim every stretch in result {
     every leaves in stretch.departures {
-      if meets_even_service(transfer, leaves) { stretch.service is :steady(_, _) }
+      if meets_even_service(transfer, leaves) { stretch.service is :steady(_, _, _) }
     }
   }
 
@@ -99,13 +109,13 @@ fn stretch_of(transfer: Transfer, departures: [Time]) -> Stretch {
 
   claim result.departures == departures and result.is_true_of(transfer)
   claim result.service == service_at(transfer, departures[0])
-  claim if result.service is :steady(feeder, onward) {
+  claim if result.service is :steady(feeder, onward, _) {
     result.has_cycle(length(feeder.interval, onward.interval), feeder.interval)
   }
 
   waits = departures.filter_map(leaves => transfer.trip(leaves)?.wait)
   stretch = Stretch { service: service_at(transfer, departures[0]), departures, waits }
-  proof if stretch.service is :steady(feeder, onward) {
+  proof if stretch.service is :steady(feeder, onward, _) {
     steady_stretch(transfer, stretch, feeder, onward)
   }
 
@@ -114,18 +124,21 @@ fn stretch_of(transfer: Transfer, departures: [Time]) -> Stretch {
 
 fn service_at(transfer: Transfer, leaves: Time) -> Service {
   claim (result is :too_late) == not transfer.is_workable(leaves)
-  claim if meets_even_service(transfer, leaves) { result is :steady(_, _) }
-  claim if result is :steady(feeder, onward) {
+  claim result is :too_late or result.ride() == transfer.ride_in_force(leaves)
+  claim if meets_even_service(transfer, leaves) { result is :steady(_, _, _) }
+  claim if result is :steady(feeder, onward, _) {
     transfer.trip(leaves) is some(trip) and keeps_to(transfer, feeder, onward, trip)
   }
 
   trip = transfer.trip(leaves) else return :too_late
-  feeder = transfer.feeder.schedule.runs.last_where(run => run.spans(leaves)) else return :irregular
+  ride = transfer.ride_at(leaves)
+  feeder =
+    transfer.feeder.schedule.runs.last_where(run => run.spans(leaves)) else return :irregular(ride)
 
   // A passenger who is a whole interval early for a run's first departure isn't in its pattern yet.
   spare = trip.wait - transfer.margin
   onward = transfer.onward.schedule.runs.first_where(
     run => run.spans(trip.catches) and spare < run.interval
-  ) else return :irregular
-  :steady(feeder, onward)
+  ) else return :irregular(ride)
+  :steady(feeder, onward, ride)
 }

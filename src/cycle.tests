@@ -14,8 +14,8 @@ test "the day is divided where either frequency changes" {
 
   found = stretches(transfer).map(stretch => {
     service = match stretch.service {
-      :steady(feeder, onward) => "{feeder.interval} to {onward.interval}"
-      :irregular => "irregular"
+      :steady(feeder, onward, _) => "{feeder.interval} to {onward.interval}"
+      :irregular(_) => "irregular"
       :too_late => "too late"
     }
 
@@ -37,7 +37,7 @@ test "in a steady stretch, two waits are equal just when they're whole cycles ap
   expect found.flat_map(stretch => stretch.departures.map(time => Int(time))) == day.buses()
   for stretch in found {
     expect stretch.departures.all(time => waits.has(time) != (stretch.service is :too_late))
-    :steady(feeder, onward) = stretch.service else continue
+    :steady(feeder, onward, _) = stretch.service else continue
     count = length(feeder.interval, onward.interval)
     seen = stretch.departures.map(time => waits[time])
     expect Set.of(seen.first_items(count)).size == min(count, seen.size)

@@ -56,6 +56,7 @@ pub type Day {
   pub ride: Few,
   pub walk: Few,
   pub margin: Few,
+  period_sketches: DayPeriods,
 }
 
 // A route's lines in a timetable, its departures, and those of them that follow a break.
@@ -163,16 +164,37 @@ pub fn Day.transfer(self) -> Transfer {
     @ride,
     @walk,
     @margin,
+    @periods().sorted_by(period => period.ride).map(period => period_line(period)).join("; "),
   )
 }
 
-pub fn Day.waits(self) -> Map<Int, Int> { waits(@buses(), @ferries(), @ride + @walk, @margin) }
+pub fn Day.periods(self) -> List<Period> { periods_among(@buses(), @period_sketches) }
+
+// Returns the ride for a bus that leaves at each minute of the day.
+pub fn Day.rides(self) -> List<Int> {
+  var rides = List.filled(48 * 60, Int(@ride))
+  for period in @periods() {
+    for minute in period.from..period.until { rides[minute] = period.ride }
+  }
+
+  rides
+}
+
+pub fn Day.waits(self) -> Map<Int, Int> {
+  rides = @rides()
+  waits(@buses(), @ferries(), bus => rides[bus] + @walk, @margin)
+}
 
 // Returns the wait after each bus that connects with a ferry.
-pub fn waits(buses: [Int], ferries: [Int], ride_and_walk: Int, margin: Int) -> Map<Int, Int> {
+pub fn waits(
+  buses: [Int],
+  ferries: [Int],
+  ride_and_walk: fn(Int) -> Int,
+  margin: Int,
+) -> Map<Int, Int> {
   var found = Map<Int, Int>()
   for bus in buses {
-    spare = ferries.map(ferry => ferry - bus - ride_and_walk)
+    spare = ferries.map(ferry => ferry - bus - ride_and_walk(bus))
     if spare.filter(minutes => minutes >= margin).min() is some(wait) { found[bus] = wait }
   }
 

@@ -16,6 +16,14 @@ const small = """
     margin 3
   """
 
+// Each route is given as its lines, and so are the connection's terms, with "; " between them.
+fn bus_to_ferry(bus: Str, ferry: Str, terms: Str) -> Text {
+  "route Bus; vehicle bus; {bus}; route Ferry; vehicle ferry; {ferry}; connect Bus -> Ferry; {terms}".replace(
+    "; ",
+    "\n",
+  )
+}
+
 fn with_tool(scene: fn()) {
   scenarios.run(main, autostart: false, files: [("small", small)], scene)
 }
@@ -158,8 +166,6 @@ test "no command prints anything if any part of the timetable is wrong" with sce
 
 test "every command refuses a bad period, and periods with no plain ride" with scenarios {
   command = each("cards", "expand", "cycles", "departures")
-  routes = "route Bus\n vehicle bus\n first 6:00\n every 30 until 24:30\n"
-    + "route Ferry\n vehicle ferry\n first 6:35\n every 30 until 25:05\nconnect Bus -> Ferry\n"
   (terms, message) = each(
     (
       "ride 14; walk 4; margin 2; ride 22 from 8:00 until 9:30; ride 19 from 7:00 until 8:01",
@@ -175,9 +181,10 @@ test "every command refuses a bad period, and periods with no plain ride" with s
     ),
   )
 
+  input =
+    bus_to_ferry("first 6:00; every 30 until 24:30", "first 6:35; every 30 until 25:05", terms)
   with_tool(() => {
-    expect run_command("{command} -", input: routes + terms.replace("; ", "\n"))
-      == refused(1, "-:{message}")
+    expect run_command("{command} -", input: input) == refused(1, "-:{message}")
   })
 }
 
@@ -186,5 +193,35 @@ test "a reader that goes away ends the tool with 141" with scenarios {
     process = start_command("departures small")
     process.close_output()
     expect process.wait_for_exit(1m) == 141
+  })
+}
+
+test "cycles ends a stretch where the ride's minutes change, unless it's too late" with scenarios {
+  input = bus_to_ferry(
+    "first 6:00; every 10 until 9:00",
+    "first 6:05; every 30 until 9:05",
+    "ride 14; walk 4; margin 2; ride 22 from 7:00 until 7:30; ride 22 from 7:30 until 8:00; "
+      + "ride 60 from 8:10 until 8:20; ride 50 from 8:20 until 8:30",
+  )
+
+  expected = """
+    Bus to Ferry
+    ============
+    6:00 to 6:50: Bus every 10 minutes, Ferry every 30, ride 14
+      The cycle is 30 minutes (3 departures). Waits: 17, 7, 27.
+    7:00 to 7:50: Bus every 10 minutes, Ferry every 30, ride 22
+      The cycle is 30 minutes (3 departures). Waits: 9, 29, 19.
+    8:00: Bus every 10 minutes, Ferry every 30, ride 14
+      The cycle is 30 minutes (3 departures), but the service changes before
+      it repeats. Waits: 17.
+    8:10 to 8:20: too late for Ferry
+    8:30 to 8:40: Bus every 10 minutes, Ferry every 30, ride 14
+      The cycle is 30 minutes (3 departures), but the service changes before
+      it repeats. Waits: 17, 7.
+    8:50 to 9:00: too late for Ferry
+    """
+
+  with_tool(() => {
+    expect run_command("cycles -", input: input) == printed(expected)
   })
 }

@@ -38,18 +38,18 @@ fn Series.by_counting(self, stride: Int) -> List<Int> {
   @taken(bus => meant.has(bus))
 }
 
-// What a card has to agree with. `to_stop` is the ride and the walk together.
-type Facts { buses: List<Int>, waits: Map<Int, Int>, to_stop: Int }
+// What a card has to agree with. `rides` has the ride for each minute of the day.
+type Facts { buses: List<Int>, waits: Map<Int, Int>, rides: List<Int>, walk: Int }
 
 fn facts_of(day: Day) -> Facts {
-  Facts { buses: day.buses(), waits: day.waits(), to_stop: day.ride + day.walk }
+  Facts { buses: day.buses(), waits: day.waits(), rides: day.rides(), walk: day.walk }
 }
 
 fn Facts.good(self, max_wait: Int) -> List<Int> {
   @waits.keys().filter(bus => @waits[bus] <= max_wait)
 }
 
-fn Facts.ferry_for(self, bus: Int) -> Int { bus + @to_stop + @waits[bus] }
+fn Facts.ferry_for(self, bus: Int) -> Int { bus + @rides[bus] + @walk + @waits[bus] }
 
 // Returns the opening, the advice and the last connection.
 fn paragraphs(page: Str) -> (Text, Text, Text) {
@@ -87,6 +87,8 @@ fn follow(card: Str, facts: Facts) -> List<Int> {
     } else if sentence.starts_with("You'd wait") {
       expect number_after("wait", sentence) == facts.waits[skipped]
       expect times_in(sentence) == [facts.ferry_for(skipped)] and sentence.ends_with(" ferry")
+    } else if sentence == "It misses the last ferry" {
+      expect not facts.waits.has(skipped)
     } else {
       expect sentence.starts_with("Take") or sentence.starts_with("Exception: you can also take")
       taken.extend(times_in(sentence))
@@ -157,7 +159,8 @@ test "an expansion has a row for each good bus, with its true times" (day: Day, 
   expect rows[0].words().list().join(" ") == "Bus Get off End of walk Ferry Wait"
   expect rows[1..].map(row => (times_in(row), row.cut_last(' ').1?.to_int()))
     == facts.good(max_wait).map(bus => {
-      times: List<Int> = [bus, bus + day.ride, bus + facts.to_stop, facts.ferry_for(bus)]
+      gets_off = bus + facts.rides[bus]
+      times: List<Int> = [bus, gets_off, gets_off + day.walk, facts.ferry_for(bus)]
       (times, facts.waits.get(bus))
     })
 }
@@ -172,8 +175,9 @@ test "long steady services read back, for each pair of intervals" {
   )
 
   buses = transfer.feeder.schedule.departures.map(time => Int(time))
-  waits = helpers.waits(buses, transfer.onward.schedule.departures.map(time => Int(time)), 18, 2)
-  facts = Facts { buses, waits, to_stop: 18 }
+  waits =
+    helpers.waits(buses, transfer.onward.schedule.departures.map(time => Int(time)), _ => 18, 2)
+  facts = Facts { buses, waits, rides: List.filled(48 * 60, 14), walk: 4 }
   card = wording.card_text(condense.card_for(transfer, limit))
   expect follow(card, facts) == facts.good(limit)
   check_last_connection(card, facts, limit)

@@ -14,7 +14,9 @@ pub fn departures(route: Route) -> Text {
 pub fn cycles(transfer: Transfer) -> Text {
   var page = layout.heading(transfer.title())
   for stretch in cycle.stretches(transfer) {
-    page += layout.paragraph("{span(stretch)}: {service(transfer, stretch)}")
+    page += layout.paragraph(
+      "{span(stretch)}: {service(transfer, stretch)}{ride(transfer, stretch)}"
+    )
     if pattern(stretch) is some(waits) { page += layout.paragraph(waits, indent: 2) }
   }
 
@@ -30,18 +32,26 @@ fn span(stretch: Stretch) -> Text {
 
 fn service(transfer: Transfer, stretch: Stretch) -> Text {
   match stretch.service {
-    :steady(feeder, onward) =>
+    :steady(feeder, onward, _) =>
       "{transfer.feeder.name} every {feeder.interval.with_noun("minute")}, "
         + "{transfer.onward.name} every {onward.interval}"
-    :irregular => "outside the regular service"
+    :irregular(_) => "outside the regular service"
     :too_late => "too late for {transfer.onward.name}"
+  }
+}
+
+fn ride(transfer: Transfer, stretch: Stretch) -> Text {
+  if not transfer.periods.is_empty() and stretch.service.ride() is some(minutes) {
+    ", ride {minutes}"
+  } else {
+    ""
   }
 }
 
 fn pattern(stretch: Stretch) -> Text? {
   waits = stretch.waits.map(wait => "{wait}")
   match stretch.service {
-    :steady(feeder, onward) => {
+    :steady(feeder, onward, _) => {
       count = cycle.length(feeder.interval, onward.interval)
       length = "{(count * feeder.interval).with_noun("minute")} ({count.with_noun("departure")})"
       cut_short = if waits.size <= count {
@@ -52,7 +62,7 @@ fn pattern(stretch: Stretch) -> Text? {
 
       "The cycle is {length}{cut_short}. Waits: {waits.first_items(count).join(", ")}."
     }
-    :irregular => "Waits: {waits.join(", ")}."
+    :irregular(_) => "Waits: {waits.join(", ")}."
     :too_late => none
   }
 }

@@ -3,7 +3,7 @@ import ./helpers { Day, bus_to_ferry }
 import ./reading { number_after, times_in }
 
 // What `cycles` says about one stretch of the day.
-type Told { first: Int, last: Int, service: Text, pattern: Text = "" }
+type Told { first: Int, last: Int, service: Text, ride: Int? = none, pattern: Text = "" }
 
 fn read_cycles(page: Str) -> List<Told> {
   var all = List<Told>()
@@ -18,7 +18,10 @@ fn read_cycles(page: Str) -> List<Told> {
     }
   }
 
-  all
+  all.map(told => {
+    (service, ride) = told.service.cut_text(", ride ")
+    Told { ..told, service, ride: ride.map(word => word.to_int() else panic("{word}?")) }
+  })
 }
 
 fn Told.among(self, buses: [Int]) -> List<Int> { buses.filter(bus => @first <= bus <= @last) }
@@ -67,7 +70,7 @@ fn check_cycle(told: Told, buses: [Int], waits: Map<Int, Int>, minutes: Int) {
 }
 
 fn ferry_for(day: Day, bus: Int, waits: Map<Int, Int>) -> Int {
-  bus + day.ride + day.walk + waits[bus]
+  bus + day.rides()[bus] + day.walk + waits[bus]
 }
 
 fn gap_before(time: Int, gaps: Map<Int, Int>) -> Int? {
@@ -76,6 +79,23 @@ fn gap_before(time: Int, gaps: Map<Int, Int>) -> Int? {
 
 test "the printed cycles and waits are the day's real ones" (day: Day) {
   check_waits(cycles(day.transfer()), day.buses(), day.waits())
+}
+
+test "with periods, a stretch names the ride of all its buses, unless it's too late" (day: Day) {
+  (buses, rides) = (day.buses(), day.rides())
+  all = read_cycles(cycles(day.transfer()))
+  for at, told in all {
+    if day.periods().is_empty() or told.service == "too late for Ferry" {
+      expect told.ride is none
+    } else {
+      expect told.among(buses).all(bus => told.ride == rides[bus])
+    }
+
+    // Where there's no cycle, only a change in the heading's words ends a stretch.
+    if at > 0 and told.intervals() is none {
+      expect (told.service, told.ride) != (all[at - 1].service, all[at - 1].ride)
+    }
+  }
 }
 
 // Generated days seldom stay steady for long enough to repeat a long cycle.
@@ -87,7 +107,8 @@ test "long steady services repeat as printed, for each pair of intervals" {
   )
 
   buses = transfer.feeder.schedule.departures.map(time => Int(time))
-  waits = helpers.waits(buses, transfer.onward.schedule.departures.map(time => Int(time)), 18, 2)
+  waits =
+    helpers.waits(buses, transfer.onward.schedule.departures.map(time => Int(time)), _ => 18, 2)
   check_waits(cycles(transfer), buses, waits)
   expect read_cycles(cycles(transfer)).count(told => told.intervals() == (bus_gap, ferry_gap)) == 1
 }
@@ -114,7 +135,10 @@ test "a cycle is given wherever both routes keep an interval, for as long as the
 
   for at in 1..all.size {
     (bus_gap, ferry_gap) = all[at].intervals() else continue
-    if all[at - 1].intervals() != (bus_gap, ferry_gap) { continue }
+    if all[at - 1].intervals() != (bus_gap, ferry_gap) or all[at - 1].ride != all[at].ride {
+      continue
+    }
+
     (earlier, later) = (all[at - 1].last, all[at].first)
     (from, to) = (ferry_for(day, earlier, waits), ferry_for(day, later, waits))
     expect bus_gaps.get(earlier) != bus_gap
