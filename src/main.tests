@@ -225,3 +225,60 @@ test "cycles ends a stretch where the ride's minutes change, unless it's too lat
     expect run_command("cycles -", input: input) == printed(expected)
   })
 }
+
+test "cards names a period, and advises by each bus's own ride" with scenarios {
+  input = bus_to_ferry(
+    "first 7:00; every 10 until 12:00",
+    "first 7:05; every 30 until 12:05",
+    "ride 14; walk 4; margin 2; ride 22 from 7:00 until 9:00",
+  )
+  expected = """
+    Bus to Ferry
+    ============
+    Wait at most 10 minutes (ride 14, walk 4, safety margin 2).
+    From the 7:00 to the 8:50 bus, the ride takes 22 minutes.
+
+    * Take the 7:00 or every third bus after it, up to the 8:30.
+        This repeats every 30 minutes: leave at :00 or :30 past the hour.
+    * Take the 9:10 or every third bus after it, up to the 11:40.
+        This repeats every 30 minutes: leave at :10 or :40 past the hour.
+
+    Last connection: the 11:40 bus, for the 12:05 ferry. You wait 7 minutes.
+    """
+
+  with_tool(() => {
+    expect run_command("cards -", input: input) == printed(expected)
+  })
+}
+
+test "expand names the periods in time order, and shows each bus's own ride" with scenarios {
+  input = bus_to_ferry(
+    "first 6:30; every 30 until 9:30",
+    "first 7:00; every 30 until 10:00",
+    "ride 1 from 9:00 until 9:01; ride 25 from 8:00 until 8:45; ride 24 from 7:00 until 8:00; "
+      + "ride 20; walk 4; margin 2",
+  )
+  expected = """
+    Bus to Ferry
+    ============
+    Wait at most 40 minutes (ride 20, walk 4, safety margin 2).
+    From the 7:00 to the 7:30 bus, the ride takes 24 minutes.
+    From the 8:00 to the 8:30 bus, the ride takes 25 minutes.
+    On the 9:00 bus, the ride takes 1 minute.
+
+     Bus  Get off  End of walk  Ferry  Wait
+    6:30     6:50         6:54   7:00     6
+    7:00     7:24         7:28   7:30     2
+    7:30     7:54         7:58   8:00     2
+    8:00     8:25         8:29   9:00    31
+    8:30     8:55         8:59   9:30    31
+    9:00     9:01         9:05   9:30    25
+    9:30     9:50         9:54  10:00     6
+
+    Last connection: the 9:30 bus, for the 10:00 ferry. You wait 6 minutes.
+    """
+
+  with_tool(() => {
+    expect run_command("expand - -w 40", input: input) == printed(expected)
+  })
+}

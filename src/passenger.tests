@@ -147,6 +147,21 @@ test "a page states the limit, ride, walk and margin that it's based on" (day: D
   }
 }
 
+test "below its terms, a page gives each period's buses and ride, in time order" (day: Day) {
+  card = condense.card_for(day.transfer(), 10)
+  for page in [wording.card_text(card), wording.expanded_text(card)] {
+    said = sentences(paragraphs(page).0)[1..]
+    expect said.size == day.periods().size
+    for at, period in day.periods() {
+      within = day.buses().filter(bus => period.from <= bus < period.until)
+      ends = within.first_items(1) + within[1..].last_items(1)
+      expect times_in(said[at]) == ends
+      expect said[at].starts_with(if within.size == 1 { "On the" } else { "From the" })
+      expect number_after("bus, the ride takes", said[at]) == period.ride
+    }
+  }
+}
+
 test "an expansion has a row for each good bus, with its true times" (day: Day, max_wait: u8) {
   facts = facts_of(day)
   listing = paragraphs(wording.expanded_text(condense.card_for(day.transfer(), max_wait))).1

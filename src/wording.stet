@@ -3,6 +3,7 @@ import unicode
 import ./card { Card, Rule }
 import ./clock { Time }
 import ./layout
+import ./transfer { Period, Transfer }
 
 // More times past the hour than this are no help to the memory.
 const max_hour_marks = 4
@@ -44,9 +45,25 @@ fn page(card: Card, body: Str) -> Text {
   transfer = card.transfer
   terms = "Wait at most {card.max_wait.with_noun("minute")} "
     + "(ride {transfer.ride}, walk {transfer.walk}, safety margin {transfer.margin})."
-  opening = layout.heading(transfer.title()) + layout.paragraph(terms)
+  var opening = layout.heading(transfer.title()) + layout.paragraph(terms)
+  for period in transfer.periods.sorted_by(period => period.from) {
+    opening += layout.paragraph(period_sentence(transfer, period))
+  }
+
   middle = if body.is_empty() { layout.paragraph(nothing_to_take(card)) } else { "{body}" }
   [opening, middle, layout.paragraph(last_connection(card))].join("\n")
+}
+
+fn period_sentence(transfer: Transfer, period: Period) -> Text {
+  proved require transfer.periods.has(period)
+
+  within = transfer.feeder.schedule.departures.filter(time => period.spans(time))
+  which = match within {
+    [first, .., last] => "From the {clock.show(first)} to the {clock.show(last)}"
+    else => "On the {clock.show(within[0])}"
+  }
+
+  "{which} {transfer.feeder.vehicle}, the ride takes {period.ride.with_noun("minute")}."
 }
 
 fn nothing_to_take(card: Card) -> Text {

@@ -75,3 +75,18 @@ test "ordinals" {
   expect [2, 10, 11, 12, 13, 21, 22, 23, 30, 111].map(number => ordinal(number)).join(" ")
     == "second tenth 11th 12th 13th 21st 22nd 23rd 30th 111th"
 }
+
+test "each period has its own line, which wraps, even if the ride doesn't change" {
+  transfer = bus_to_ferry(
+    "first 23:30; every 30 until 25:00",
+    "first 26:00",
+    periods: "ride 14 from 24:00 until 30:00; ride 14 from 0:00 until 24:00",
+  )
+
+  expect card_text(condense.card_for(transfer, 10)).lines()[3..7] == [
+    "On the 23:30 bus, the ride takes 14 minutes.",
+    "From the 0:00 (next day) to the 1:00 (next day) bus, the ride takes 14",
+    "minutes.",
+    "",
+  ]
+}
