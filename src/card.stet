@@ -76,6 +76,7 @@ pub type Card {
   // cover.
   pub readonly exceptions: List<Size>,
   pub readonly last: Trip?,
+  pub readonly missed: List<Time>,
 }
   // Following the card gives exactly the departures that meet the waiting limit.
   claim every at in 0..@transfer.feeder.schedule.departures.size {
@@ -92,6 +93,9 @@ pub type Card {
 
   // Every card has the last connection that works, whatever its rules and its limit.
   claim @transfer.ends_with(@last)
+
+  // Any departure before that either connects or is named as missed, and never both.
+  claim @transfer.warns_of(@missed, @last)
 
 fn recommends(rules: [Rule], exceptions: [Size], at: Size) -> Bool {
   rules.any(rule => rule.covers(at)) != exceptions.has(at)
@@ -119,7 +123,8 @@ pub fn Card.new(transfer: Transfer, max_wait: Minutes, proposed: [Rule]) -> Card
     }
   }
 
-  Card { transfer, max_wait, rules, exceptions, last: transfer.last_trip() }
+  last = transfer.last_trip()
+  Card { transfer, max_wait, rules, exceptions, last, missed: transfer.missed_before(last) }
 }
 
 fn rules_that_fit(transfer: Transfer, max_wait: Minutes, proposed: [Rule]) -> List<Rule> {

@@ -282,3 +282,54 @@ test "expand names the periods in time order, and shows each bus's own ride" wit
     expect run_command("expand - -w 40", input: input) == printed(expected)
   })
 }
+
+test "cards skips, and warns of, a bus that misses the last ferry" with scenarios {
+  input = bus_to_ferry(
+    "first 18:00; every 5 until 19:00",
+    "first 19:02",
+    "ride 12; walk 3; margin 2; ride 30 from 18:00 until 18:35",
+  )
+  expected = """
+    Bus to Ferry
+    ============
+    Wait at most 30 minutes (ride 12, walk 3, safety margin 2).
+    From the 18:00 to the 18:30 bus, the ride takes 30 minutes.
+
+    * Take any bus from the 18:00 to the 18:45.
+        Exception: don't take the 18:30. It misses the last ferry.
+
+    Last connection: the 18:45 bus, for the 19:02 ferry. You wait 2 minutes.
+    The 18:30 leaves earlier but misses the last ferry.
+    """
+
+  with_tool(() => {
+    expect run_command("cards - -w 30", input: input) == printed(expected)
+  })
+}
+
+test "expand warns of each earlier bus that misses the last ferry" with scenarios {
+  input = bus_to_ferry(
+    "first 23:00; every 10 until 24:30",
+    "first 23:30; every 30 until 24:30",
+    "ride 10; walk 3; margin 2; ride 60 from 23:20 until 24:00",
+  )
+  expected = """
+    Bus to Ferry
+    ============
+    Wait at most 10 minutes (ride 10, walk 3, safety margin 2).
+    From the 23:20 to the 23:50 bus, the ride takes 60 minutes.
+
+                Bus          Get off      End of walk            Ferry  Wait
+              23:10            23:20            23:23            23:30     7
+              23:20  0:20 (next day)  0:23 (next day)  0:30 (next day)     7
+    0:10 (next day)  0:20 (next day)  0:23 (next day)  0:30 (next day)     7
+
+    Last connection: the 0:10 (next day) bus, for the 0:30 (next day) ferry.
+    You wait 7 minutes. The 23:30, the 23:40 and the 23:50 leave earlier but
+    miss the last ferry.
+    """
+
+  with_tool(() => {
+    expect run_command("expand -", input: input) == printed(expected)
+  })
+}

@@ -5,6 +5,7 @@ import ./clock { Minutes }
 import ./condense
 import ./helpers { Day, Sketch, bus_to_ferry }
 import ./reading { number_after, sentences, times_in }
+import ./transfer { Period }
 import ./wording
 
 // The buses that a rule spans, those that it names, and whether those are the ones to avoid.
@@ -106,6 +107,12 @@ fn check_last_connection(page: Str, facts: Facts, max_wait: Int) {
     expect times_in(said[0]) == [bus, facts.ferry_for(bus)] and said[0].ends_with(" ferry")
     expect number_after("wait", said[1]) == facts.waits[bus]
     expect said[1].contains("over the limit") == (facts.waits[bus] > max_wait)
+
+    missed = facts.buses.filter(earlier => earlier < bus and not facts.waits.has(earlier))
+    expect said.size == if missed.is_empty() { 2 } else { 3 }
+    if said.get(2) is some(warning) {
+      expect times_in(warning) == missed and warning.ends_with(" the last ferry")
+    }
   } else {
     expect said[0] == "Last connection: none"
   }
@@ -193,6 +200,32 @@ test "long steady services read back, for each pair of intervals" {
   waits =
     helpers.waits(buses, transfer.onward.schedule.departures.map(time => Int(time)), _ => 18, 2)
   facts = Facts { buses, waits, rides: List.filled(48 * 60, 14), walk: 4 }
+  card = wording.card_text(condense.card_for(transfer, limit))
+  expect follow(card, facts) == facts.good(limit)
+  check_last_connection(card, facts, limit)
+}
+
+// Generated days seldom have a rule that runs past a bus which misses the last ferry.
+test "a slow period at the end of the day reads back, wherever it falls" {
+  (from, length, ride, limit) = (each(0..12), each(1, 10, 25), each(0, 30, 50), each(6, 14, 40))
+  period = Period { ride, from: 1350 + 10 * from, until: 1350 + 10 * from + length }
+  transfer = bus_to_ferry(
+    "first 20:00; every 10 until 25:00",
+    "first 20:30; every 20 until 24:30",
+    periods: helpers.period_line(period),
+  )
+
+  rides =
+    List.filled_by(48 * 60, minute => if period.from <= minute < period.until { ride } else { 14 })
+  buses = transfer.feeder.schedule.departures.map(time => Int(time))
+  ferries = transfer.onward.schedule.departures.map(time => Int(time))
+  facts = Facts {
+    buses,
+    waits: helpers.waits(buses, ferries, bus => rides[bus] + 4, 2),
+    rides,
+    walk: 4,
+  }
+
   card = wording.card_text(condense.card_for(transfer, limit))
   expect follow(card, facts) == facts.good(limit)
   check_last_connection(card, facts, limit)

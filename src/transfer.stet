@@ -101,6 +101,17 @@ pub spec fn Transfer.ends_with(self, last: Trip?) -> Bool {
   }
 }
 
+// Just those departures are named, in order, that leave before the last connection and don't work.
+pub spec fn Transfer.warns_of(self, missed: [Time], last: Trip?) -> Bool {
+  departures = @feeder.schedule.departures
+  (every leaves in missed { departures.has(leaves) })
+    and (every i in 1..missed.size { missed[i - 1] < missed[i] })
+    and every leaves in departures {
+      missed.has(leaves)
+        == (last is some(trip) and leaves < trip.leaves and not @is_workable(leaves))
+    }
+}
+
 // A ride goes by when the departure leaves, even if its period ends on the way.
 pub fn Transfer.ride_at(self, leaves: Time) -> Minutes {
   claim result == @ride_in_force(leaves)
@@ -113,6 +124,8 @@ pub fn Transfer.ride_at(self, leaves: Time) -> Minutes {
   @periods.first_where(period => period.spans(leaves))?.ride else @ride
 }
 
+fn Transfer.at_stop(self, leaves: Time) -> Int { leaves + @ride_at(leaves) + @walk }
+
 // Returns the trip to the earliest onward departure that can be caught safely.
 pub fn Transfer.trip(self, leaves: Time) -> Trip? {
   claim (result is not none) == @is_workable(leaves)
@@ -120,7 +133,7 @@ pub fn Transfer.trip(self, leaves: Time) -> Trip? {
     trip.leaves == leaves and @is_safe(trip) and @is_earliest(trip)
   }
 
-  at_stop = leaves + @ride_at(leaves) + @walk
+  at_stop = @at_stop(leaves)
   catches = try @onward.schedule.departures.first_where(time => time >= at_stop + @margin)
   Trip { leaves, catches, wait: catches - at_stop }
 }
@@ -136,4 +149,18 @@ pub fn Transfer.last_trip(self) -> Trip? {
   claim @ends_with(result)
 
   @trip(try @feeder.schedule.departures.last_where(leaves => @trip(leaves) is not none))
+}
+
+// Returns the departures that leave before the last connection, but whose rides are too slow.
+pub fn Transfer.missed_before(self, last: Trip?) -> List<Time> {
+  claim @warns_of(result, last)
+
+  trip = last else return []
+  @feeder.schedule.departures.filter(leaves => leaves < trip.leaves and not @connects(leaves))
+}
+
+fn Transfer.connects(self, leaves: Time) -> Bool {
+  claim result == @is_workable(leaves)
+
+  @onward.schedule.departures.last() is some(latest) and latest >= @at_stop(leaves) + @margin
 }

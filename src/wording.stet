@@ -83,7 +83,15 @@ fn last_connection(card: Card) -> Text {
     card.last else return "Last connection: none. Every {feeder} is too late for the last {onward}."
   warning = if trip.wait > card.max_wait { ", which is over the limit" } else { "" }
   "Last connection: the {clock.show(trip.leaves)} {feeder}, for the {clock.show(trip.catches)} {onward}. "
-    + "You wait {trip.wait.with_noun("minute")}{warning}."
+    + "You wait {trip.wait.with_noun("minute")}{warning}.{missed_warning(card)}"
+}
+
+// Without this, a passenger would take it that anything before the last connection works too.
+fn missed_warning(card: Card) -> Text {
+  if card.missed.is_empty() { return "" }
+  times = card.missed.map(time => "the {clock.show(time)}")
+  verbs = if times.size == 1 { "leaves earlier but misses" } else { "leave earlier but miss" }
+  " The {listed(times, "and").trim_prefix("the ")} {verbs} the last {card.transfer.onward.vehicle}."
 }
 
 // Exceptions go below the rule that they fall within. Those between two rules share a sentence.
@@ -180,8 +188,14 @@ fn names(card: Card, positions: [Size]) -> List<Text> {
 fn one_of(choices: [Text]) -> Text {
   proved require choices.size > 0
 
-  last = choices.size - 1
-  if last == 0 { choices[0] } else { "{choices[..last].join(", ")} or {choices[last]}" }
+  listed(choices, "or")
+}
+
+fn listed(items: [Text], conjunction: Str) -> Text {
+  proved require items.size > 0
+
+  last = items.size - 1
+  if last == 0 { items[0] } else { "{items[..last].join(", ")} {conjunction} {items[last]}" }
 }
 
 const small_ordinals: List<Text> = [

@@ -90,3 +90,19 @@ test "each period has its own line, which wraps, even if the ride doesn't change
     "",
   ]
 }
+
+test "the last connection's paragraph ends with the earlier buses that miss, whatever the limit" {
+  (until, warning) = each(
+    ("9:11", "The 9:10 leaves earlier but misses"),
+    ("9:21", "The 9:10 and the 9:20 leave earlier but miss"),
+    ("9:31", "The 9:10, the 9:20 and the 9:30 leave earlier but miss"),
+  )
+
+  expect said(every_ten, "first 10:00", each(0, 10, 60), "ride 45 from 9:10 until {until}")
+    .ends_with(". {warning} the last ferry.")
+}
+
+test "a slow bus after the last connection isn't named as missing it" {
+  expect said(every_ten, "first 10:00", 30, "ride 45 from 9:30 until 9:41")
+    .ends_with("Last connection: the 9:20 bus, for the 10:00 ferry. You wait 22 minutes.")
+}
