@@ -145,6 +145,18 @@ pub fn Card.expand(self) -> List<Trip> {
   // Nobody is sent on a trip that they could miss, or that keeps them waiting too long.
   claim every trip in result { @transfer.offers(trip) and trip.wait <= @max_wait }
 
+  // That holds if the ride takes as long as any period that they leave in says.
+  claim every trip in result {
+    every period in @transfer.periods {
+      if period.from <= trip.leaves < period.until {
+        trip.leaves + period.ride + @transfer.walk + @transfer.margin <= trip.catches
+      }
+    }
+  }
+
+  // A card never recommends a departure that it warns of.
+  claim every trip in result { not @missed.has(trip.leaves) }
+
   // The trips are in order, and none is listed twice.
   claim every i in 1..result.size { result[i - 1].leaves < result[i].leaves }
 

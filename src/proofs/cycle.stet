@@ -37,10 +37,11 @@ proof fn in_step_at_whole_cycles(feeder: Interval, onward: Interval, steps: Int)
   if rest > 0 { out_of_step_sooner(feeder, onward, rest) }
 }
 
-// Two passengers who are in the same onward run's pattern wait equally long just when they leave a
-// whole number of its intervals apart.
+// Two passengers who have the same ride, and are in the same onward run's pattern, wait equally
+// long just when they leave a whole number of its intervals apart.
 proof fn equal_waits(transfer: Transfer, onward: Run, a: Trip, b: Trip) {
   require transfer.onward.schedule.runs.has(onward), a.leaves <= b.leaves
+  require transfer.ride_in_force(a.leaves) == transfer.ride_in_force(b.leaves)
   require transfer.is_safe(a), onward.spans(a.catches), a.wait - transfer.margin < onward.interval
   require transfer.is_safe(b), onward.spans(b.catches), b.wait - transfer.margin < onward.interval
 
@@ -68,6 +69,7 @@ proof fn steady_pair(
   require 0 <= i < j < transfer.feeder.schedule.departures.size
   require a.leaves == transfer.feeder.schedule.departures[i], keeps_to(transfer, feeder, onward, a)
   require b.leaves == transfer.feeder.schedule.departures[j], keeps_to(transfer, feeder, onward, b)
+  require transfer.ride_in_force(a.leaves) == transfer.ride_in_force(b.leaves)
 
   claim b.leaves - a.leaves == (j - i) * feeder.interval
   claim (a.wait == b.wait) == ((j - i) % length(feeder.interval, onward.interval) == 0)
@@ -90,6 +92,10 @@ spec fn keeps_to(transfer: Transfer, feeder: Run, onward: Run, trip: Trip) -> Bo
 proof fn steady_stretch(transfer: Transfer, stretch: Stretch, feeder: Run, onward: Run) {
   require are_consecutive(stretch.departures, transfer.feeder.schedule.departures)
   require stretch.waits.size == stretch.departures.size
+  require every leaves in stretch.departures {
+    stretch.service.ride() == transfer.ride_in_force(leaves)
+  }
+
   require every i, leaves in stretch.departures {
     transfer.trip(leaves) is some(trip)
       and trip.wait == stretch.waits[i]
