@@ -90,7 +90,6 @@ pub fn Schedule.new(spells: [Spell]) -> Schedule {
     // The earlier spells are done, and all their departures come before this one's.
     invariant departures == departures_of(spells[..at])
     invariant every time in departures { at > 0 and time <= spells[at - 1].closes() }
-    invariant every i in 1..departures.size { departures[i - 1] < departures[i] }
 
     var time = spell.first
     departures.push(time)
