@@ -30,3 +30,24 @@ expect_count "$(grep -c '^ *[0-9].*:.*:.*:.*:' out)" $((1 + 210 + 55 * 21)) 'exp
 
 "$PROGRAM" cards full --max-wait 20 > out
 grep -qF 'Last connection: the 23:30 (next day) bus' out
+
+# The most periods there can be, in reverse order. Each bus at an odd minute misses the last ferry.
+{
+  cat full
+  for minute in $(seq 2878 -1 0); do
+    printf 'ride %d from %d:%02d until %d:%02d\n' $((minute % 2 * 2879)) \
+      $((minute / 60)) $((minute % 60)) $(((minute + 1) / 60)) $(((minute + 1) % 60))
+  done
+} > periods
+
+"$PROGRAM" cycles periods > out
+expect_count "$(grep -c ', ride 0$' out)" 1426 'stretches with a ride'
+
+for command in cards expand; do
+  "$PROGRAM" $command periods --max-wait 20 > out
+  expect_count "$(grep -c '^On the' out)" 2879 "periods in $command"
+
+  # The last connection has two times of its own.
+  expect_count "$(sed -n '/^Last connection/,$p' out | grep -o '[0-9]:[0-9]' | wc -l)" $((2 + 1425)) \
+    "missed buses in $command"
+done
