@@ -6,14 +6,16 @@ None.
 ## Rules that must always hold
 1. A connection that I'm told to take leaves me my whole walk and the safety margin.
 2. A card gives exactly the departures within my waiting limit: none that keeps me longer, and no
-   good one left out.
-3. I'm always told the last connection that works, apart from the rest, and no later one works.
+   good one left out. With `--hours`, it gives exactly those of them that leave in the hours, and no
+   rule begins, ends or has an exception outside the hours.
+3. I'm always told the last connection of the day that works, apart from the rest, and no later one
+   works, whatever hours the card is for.
 4. The waits really do repeat after the cycle that `cycles` tells me, and no sooner. So does a rule's
    advice, after the minutes that its card gives.
 5. A timetable that can't be understood is refused, with its line, and no advice is guessed from it.
 6. Every recommendation, time, wait and cycle is true for the ride in force when my departure leaves.
 7. Any departure before the last connection either connects or is named in the card's warning, and
-   never both.
+   never both, whatever hours the card is for.
 
 ## Other rules
 - The safety margin counts as waiting, so a limit below the margin recommends nothing.
@@ -29,7 +31,9 @@ None.
 - A `ride` line with more than one word after `ride` is read as a period, so a badly written one is
   refused at its own line, wherever the plain ride is.
 - On a card, each period has its own line, in time order, even if its minutes are the same as the
-  plain ride's or the next period's. The line names its first and last departures, or its only one.
+  plain ride's or the next period's. The line names its first and last departures, or its only one,
+  even those outside `--hours`. It's left out if all its departures are outside them, even if the
+  period's own times overlap the hours, or the last connection or the warning names one of them.
 - A card's rule may run on through a change of ride. If it has to skip a departure that misses the last
   onward one, its note says that in place of a wait.
 - In `cycles`, a stretch ends where the ride's minutes differ from one departure to the next, and not
@@ -44,7 +48,10 @@ None.
   those that it says to skip. Only "any bus" runs on through a change in the bus's frequency.
 - A pattern becomes a rule only if each departure that it names comes round again with no
   exception, and it's easier to remember than a list.
-- The last connection is also in the card's advice, if it meets the limit.
+- The last connection is also in the card's advice, if it meets the limit and leaves in the card's
+  hours. So "No bus meets that waiting limit" may stand above a good last connection outside them.
+- With `--hours`, departures are grouped as if the first route had no others. So a few that are part
+  of a rule on the whole day's card may be listed one by one.
 - A card with nothing to recommend, or no workable connection, says so and isn't an error.
 - Any run of spaces in a name counts as one. Otherwise `connect` needs a route's name exactly, while
   `--from` and `--to` ignore case. If they match no connection, the command lists those that there
