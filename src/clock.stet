@@ -40,6 +40,26 @@ pub fn show(time: Time) -> Text {
   if time < minutes_per_day { on_watch } else { "{on_watch} (next day)" }
 }
 
+// A part of the day, from the first time up to but not including the second.
+pub data Hours { from: Time, until: Time } where from < until
+
+pub Hours is Shown {
+  fn text(self) -> Text { "{written(@from)}-{written(@until)}" }
+}
+
+pub Hours is FromText {
+  misfit = "must be two times from 0:00 to 47:59, the second later, as in 7:00-9:30 "
+    + "(past midnight, 0:30 is 24:30)"
+
+  fn read(text: Str) -> Hours? {
+    (start, some(end)) = text.cut('-') else return none
+    (from, until) = (try parse(start), try parse(end))
+    if from < until { Hours { from, until } } else { none }
+  }
+}
+
+fn written(time: Time) -> Text { "{time / 60}:{(time % 60).zero_pad(2)}" }
+
 expect parse("09:10") == 550
 expect parse("47:59") == last_minute
 expect show(0) == "0:00"
@@ -53,3 +73,34 @@ test "anything but H:MM within two days is refused" {
 test "a time before midnight reads back as it's shown" {
   for time in 0..minutes_per_day { expect parse(show(time)) == time }
 }
+
+expect Hours.read("07:00-9:30") == Hours { from: 420, until: 570 }
+expect Hours.read("0:00-47:59") == Hours { from: 0, until: last_minute }
+
+test "hours are two times with only a hyphen between them, and the second is later" {
+  text = each(
+    "",
+    "-",
+    "7:00",
+    "7:00-",
+    "-9:30",
+    "7-9",
+    "7:00 -9:30",
+    "7:00- 9:30",
+    " 7:00-9:30",
+    "7:00-9:30 ",
+    "7:00–9:30",
+    "7:00--9:30",
+    "7:00-9:30-10:00",
+    "+7:00-9:30",
+    "7:00-9:60",
+    "7:00-48:00",
+    "7:00-7:00",
+    "07:00-7:00",
+    "22:00-0:30",
+  )
+
+  expect Hours.read(text) is none
+}
+
+test "hours read back as they're written" (hours: Hours) { expect Hours.read("{hours}") == hours }
