@@ -1,6 +1,6 @@
 // A card is a few repeating rules, the exceptions to them, and the last connection of the day.
 // Feeder departures are named by their position in the day, since that's how a passenger counts.
-import ./clock { Minutes, Time }
+import ./clock { Hours, Minutes, Time }
 import ./transfer { Transfer, Trip }
 
 // From `first` to `last`, take the departures that `pattern` marks, starting it again at its end.
@@ -36,27 +36,41 @@ pub fn Rule.named(self) -> List<Size> {
   positions
 }
 
-// What a rule's words rely on. It begins and ends on good departures that it covers, and outlasts
-// its first cycle. If it counts departures, they're evenly spaced, so that it's true by the clock
-// too.
-pub spec fn Rule.can_be_told(self, transfer: Transfer, max_wait: Minutes) -> Bool {
+// The term in which a card's hours are claimed. The code doesn't use it.
+spec fn is_in_hours(leaves: Int, hours: Hours?) -> Bool {
+  not (hours is some(part) and (leaves < part.from or leaves >= part.until))
+}
+
+// What a rule's words rely on. It begins and ends within the hours, on good departures that it
+// covers, and outlasts its first cycle. If it counts departures, they're evenly spaced, so that
+// it's true by the clock too.
+pub spec fn Rule.can_be_told(self, transfer: Transfer, max_wait: Minutes, hours: Hours?) -> Bool {
   departures = transfer.feeder.schedule.departures
   @first + @pattern.size <= @last < departures.size
     and @pattern[0]
     and @covers(@last)
     and transfer.meets_limit(departures[@first], max_wait)
     and transfer.meets_limit(departures[@last], max_wait)
+    and is_in_hours(departures[@first], hours)
+    and is_in_hours(departures[@last], hours)
     and (@pattern.size == 1 or every at in @first..@last {
       departures[at + 1] - departures[at] == departures[@first + 1] - departures[@first]
     })
 }
 
-fn Rule.fits(self, transfer: Transfer, max_wait: Minutes) -> Bool {
-  claim result == @can_be_told(transfer, max_wait)
+// Whether a card for these hours should recommend the departure.
+pub fn should_take(transfer: Transfer, leaves: Time, max_wait: Minutes, hours: Hours?) -> Bool {
+  claim result == (is_in_hours(leaves, hours) and transfer.meets_limit(leaves, max_wait))
+
+  clock.is_within(leaves, hours) and transfer.is_good(leaves, max_wait)
+}
+
+fn Rule.fits(self, transfer: Transfer, max_wait: Minutes, hours: Hours?) -> Bool {
+  claim result == @can_be_told(transfer, max_wait, hours)
 
   departures = transfer.feeder.schedule.departures
   if not (@first + @pattern.size <= @last < departures.size) { return false }
-  [@first, @last].all(at => @covers(at) and transfer.is_good(departures[at], max_wait))
+  [@first, @last].all(at => @covers(at) and should_take(transfer, departures[at], max_wait, hours))
     and (@pattern.size == 1 or is_evenly_spaced(departures[@first..@last + 1]))
 }
 
@@ -71,6 +85,8 @@ fn is_evenly_spaced(times: [Time]) -> Bool {
 pub type Card {
   pub readonly transfer: Transfer,
   pub readonly max_wait: Minutes,
+  // These limit the advice, but not the last connection or the departures that are named as missed.
+  pub readonly hours: Hours?,
   pub readonly rules: List<Rule>,
   // Departures for which the rules are wrong: good ones that they miss, or bad ones that they
   // cover.
@@ -78,20 +94,23 @@ pub type Card {
   pub readonly last: Trip?,
   pub readonly missed: List<Time>,
 }
-  // Following the card gives exactly the departures that meet the waiting limit.
-  claim every at in 0..@transfer.feeder.schedule.departures.size {
+  // Following the card gives exactly the departures in its hours that meet the waiting limit.
+  claim every at, leaves in @transfer.feeder.schedule.departures {
     recommends(@rules, @exceptions, at)
-      == @transfer.meets_limit(@transfer.feeder.schedule.departures[at], @max_wait)
+      == (is_in_hours(leaves, @hours) and @transfer.meets_limit(leaves, @max_wait))
   }
 
   // Each rule can be put into words, and no two are about the same departure.
-  claim every rule in @rules { rule.can_be_told(@transfer, @max_wait) }
+  claim every rule in @rules { rule.can_be_told(@transfer, @max_wait, @hours) }
   claim every i in 1..@rules.size { @rules[i - 1].last < @rules[i].first }
 
   claim every at in @exceptions { at < @transfer.feeder.schedule.departures.size }
+  claim every at in @exceptions {
+    is_in_hours(@transfer.feeder.schedule.departures[at], @hours)
+  }
   claim every i in 1..@exceptions.size { @exceptions[i - 1] < @exceptions[i] }
 
-  // Every card has the last connection that works, whatever its rules and its limit.
+  // Every card has the last connection that works, whatever its rules, its limit and its hours.
   claim @transfer.ends_with(@last)
 
   // Any departure before that either connects or is named as missed, and never both.
@@ -103,11 +122,16 @@ fn recommends(rules: [Rule], exceptions: [Size], at: Size) -> Bool {
 
 // Any rules will do. One that can't be told, or that overlaps an earlier one, is left out, and the
 // exceptions make up for whatever the rest get wrong. Poor rules only make a card longer.
-pub fn Card.new(transfer: Transfer, max_wait: Minutes, proposed: [Rule]) -> Card {
-  claim result.transfer == transfer and result.max_wait == max_wait
+pub fn Card.new(
+  transfer: Transfer,
+  max_wait: Minutes,
+  proposed: [Rule],
+  hours: Hours? = none,
+) -> Card {
+  claim result.transfer == transfer and result.max_wait == max_wait and result.hours == hours
   claim result.last == transfer.last_trip()
 
-  rules = rules_that_fit(transfer, max_wait, proposed)
+  rules = rules_that_fit(transfer, max_wait, hours, proposed)
   departures = transfer.feeder.schedule.departures
   var exceptions = List<Size>()
   for at, leaves in departures {
@@ -115,26 +139,33 @@ pub fn Card.new(transfer: Transfer, max_wait: Minutes, proposed: [Rule]) -> Card
 
     // The card is already right about each earlier departure.
     invariant every done in 0..at {
-      recommends(rules, exceptions, done) == transfer.meets_limit(departures[done], max_wait)
+      recommends(rules, exceptions, done)
+        == (is_in_hours(departures[done], hours)
+          and transfer.meets_limit(departures[done], max_wait))
     }
 
-    if rules.any(rule => rule.covers(at)) != transfer.is_good(leaves, max_wait) {
+    if rules.any(rule => rule.covers(at)) != should_take(transfer, leaves, max_wait, hours) {
       exceptions.push(at)
     }
   }
 
   last = transfer.last_trip()
-  Card { transfer, max_wait, rules, exceptions, last, missed: transfer.missed_before(last) }
+  Card { transfer, max_wait, hours, rules, exceptions, last, missed: transfer.missed_before(last) }
 }
 
-fn rules_that_fit(transfer: Transfer, max_wait: Minutes, proposed: [Rule]) -> List<Rule> {
-  claim every rule in result { rule.can_be_told(transfer, max_wait) }
+fn rules_that_fit(
+  transfer: Transfer,
+  max_wait: Minutes,
+  hours: Hours?,
+  proposed: [Rule],
+) -> List<Rule> {
+  claim every rule in result { rule.can_be_told(transfer, max_wait, hours) }
   claim every i in 1..result.size { result[i - 1].last < result[i].first }
 
   var rules = List<Rule>()
   for rule in proposed {
     overlaps = rules.last() is some(earlier) and rule.first <= earlier.last
-    if not overlaps and rule.fits(transfer, max_wait) { rules.push(rule) }
+    if not overlaps and rule.fits(transfer, max_wait, hours) { rules.push(rule) }
   }
 
   rules
@@ -154,15 +185,20 @@ pub fn Card.expand(self) -> List<Trip> {
     }
   }
 
+  // Nobody is told to leave before the card's hours, or once they're over.
+  claim if @hours is some(part) {
+    every trip in result { part.from <= trip.leaves < part.until }
+  }
+
   // A card never recommends a departure that it warns of.
   claim every trip in result { not @missed.has(trip.leaves) }
 
   // The trips are in order, and none is listed twice.
   claim every i in 1..result.size { result[i - 1].leaves < result[i].leaves }
 
-  // No good departure is left out.
+  // No good departure in the hours is left out.
   claim every leaves in @transfer.feeder.schedule.departures {
-    if @transfer.meets_limit(leaves, @max_wait) {
+    if is_in_hours(leaves, @hours) and @transfer.meets_limit(leaves, @max_wait) {
       any trip in result { trip.leaves == leaves }
     }
   }

@@ -1,4 +1,4 @@
-import ./helpers { Day, Sketch, bus_to_ferry }
+import ./helpers { Day, DayHours, Sketch, bus_to_ferry }
 
 // The waits go 12, 2, 22, and the ferry that the 1:10 would catch doesn't run.
 fn with_a_gap() -> Transfer {
@@ -64,4 +64,37 @@ test "whatever the rules, a card expands to the model's trips in order" (
   trips = Card(day.transfer(), max_wait, rules).expand()
   expect trips.map(trip => (Int(trip.leaves), Int(trip.wait)))
     == day.waits().filter_map((bus, wait) => if wait <= max_wait { (bus, wait) } else { none })
+}
+
+test "hours take in a departure at their start, and not one at their end" {
+  expect Card(with_a_gap(), 5, [], Hours { from: 10, until: 100 }).exceptions == [1, 4]
+  expect Card(with_a_gap(), 5, [], Hours { from: 11, until: 101 }).exceptions == [4, 10]
+}
+
+test "a rule that begins or ends outside the hours is left out" {
+  every_third = Rule { first: 1, last: 10, pattern: [true, false, false] }
+  expect Card(with_a_gap(), 5, [every_third], Hours { from: 10, until: 101 }).rules == [every_third]
+
+  hours = each(Hours { from: 11, until: 101 }, Hours { from: 10, until: 100 })
+  expect Card(with_a_gap(), 5, [every_third], hours).rules.is_empty()
+}
+
+test "only a card with no hours has a departure at 47:59" {
+  transfer = bus_to_ferry("first 47:59", "first 47:59", ride: 0, walk: 0, margin: 0)
+  expect Card(transfer, 5, []).exceptions == [0]
+  expect Card(transfer, 5, [], Hours { from: 0, until: 2879 }).exceptions.is_empty()
+}
+
+test "whatever the rules, a card with hours expands to the model's trips in those hours" (
+  day: Day,
+  max_wait: u8,
+  sketch: DayHours,
+  sketches: List<Sketch>,
+) {
+  hours = day.hours(sketch)
+  trips = Card(day.transfer(), max_wait, day.sketched_rules(max_wait, sketches), hours).expand()
+  expect trips.map(trip => (Int(trip.leaves), Int(trip.wait)))
+    == day.waits().filter_map((bus, wait) => {
+      if wait <= max_wait and hours.from <= bus < hours.until { (bus, wait) } else { none }
+    })
 }

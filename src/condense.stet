@@ -1,7 +1,7 @@
 // Chooses the rules that leave a passenger the least to remember. A poor choice here can make a
 // card longer, but not wrong, since `Card.new` adds whatever exceptions the rules need.
 import ./card { Card, Rule }
-import ./clock { Interval, Minutes, Time }
+import ./clock { Hours, Interval, Minutes, Time }
 import ./cycle
 import ./transfer { Transfer }
 
@@ -11,20 +11,25 @@ const rule_effort = 3
 const time_effort = 2
 const skip_effort = 3
 
-// The easiest advice from some departure to the end of the day, and the rule that starts there.
+// The easiest advice from some departure to the end of the hours, and the rule that starts there.
 type Plan { effort: Int = 0, rule: Rule? = none }
 
-pub fn card_for(transfer: Transfer, max_wait: Minutes) -> Card {
-  claim result.transfer == transfer and result.max_wait == max_wait
+pub fn card_for(transfer: Transfer, max_wait: Minutes, hours: Hours? = none) -> Card {
+  claim result.transfer == transfer and result.max_wait == max_wait and result.hours == hours
   claim result.last == transfer.last_trip()
 
-  Card(transfer, max_wait, easiest_rules(transfer, max_wait))
+  Card(transfer, max_wait, easiest_rules(transfer, max_wait, hours), hours)
 }
 
-// Plans backward from the end of the day, so that each plan can build on the later ones.
-fn easiest_rules(transfer: Transfer, max_wait: Minutes) -> List<Rule> {
-  good = transfer.feeder.schedule.departures.map(leaves => transfer.is_good(leaves, max_wait))
-  feeder_gaps = gaps(transfer.feeder.schedule.departures)
+// Plans backward from the end of the hours, so that each plan can build on the later ones.
+fn easiest_rules(transfer: Transfer, max_wait: Minutes, hours: Hours?) -> List<Rule> {
+  // Departures after the hours are cut off, so that they can't shape a pattern. Those before the
+  // hours only keep the others in their positions, since a rule looks ahead from a good departure.
+  all = transfer.feeder.schedule.departures
+  latest = all.find_last_where(leaves => clock.is_within(leaves, hours)) else return []
+  departures = all[..latest + 1]
+  good = departures.map(leaves => card.should_take(transfer, leaves, max_wait, hours))
+  feeder_gaps = gaps(departures)
   onward_gaps = Set.of(gaps(transfer.onward.schedule.departures))
   strides_by_gap = Map.of(Set.of(feeder_gaps).keys(), gap => (gap, strides(gap, onward_gaps)))
 

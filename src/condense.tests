@@ -1,4 +1,5 @@
-import ./helpers { Day, bus_to_ferry }
+import ./helpers { Day, DayHours, bus_to_ferry }
+import ./schedule { Route, Schedule, Spell }
 
 // Shows each rule as its first and last positions and its pattern, and then the exceptions.
 fn outline(bus: Str, ferry: Str, max_wait: Minutes) -> Text {
@@ -101,7 +102,7 @@ test "the card keeps each rule that's chosen, and what a rule names comes round 
   day: Day,
   max_wait: u8,
 ) {
-  rules = easiest_rules(day.transfer(), max_wait % 45)
+  rules = easiest_rules(day.transfer(), max_wait % 45, none)
   expect card_for(day.transfer(), max_wait % 45).rules == rules
   expect rules.all(rule => rule.named().all(at => at + rule.pattern.size <= rule.last))
 }
@@ -136,4 +137,56 @@ test "each rule has the cycle that it states, where the routes drift" {
   )
 
   for max_wait in 2..ferry_gap { check_cycles(card_for(transfer, max_wait)) }
+}
+
+// Compares a card for some hours with a whole day's card for a bus that only runs in them.
+fn check_grouping(transfer: Transfer, max_wait: Minutes, hours: Hours) {
+  made = card_for(transfer, max_wait, hours)
+  buses = transfer.feeder.schedule.departures
+  within = buses.filter(bus => hours.from <= bus < hours.until)
+  if within.is_empty() {
+    expect made.rules.is_empty() and made.exceptions.is_empty()
+    return
+  }
+
+  schedule = Schedule(within.map(bus => Spell { first: bus }))
+  periods = transfer.periods.filter(period => within.any(bus => period.from <= bus < period.until))
+  alone = card_for(
+    Transfer(
+      Route { ..transfer.feeder, schedule },
+      transfer.onward,
+      transfer.ride,
+      periods,
+      transfer.walk,
+      transfer.margin,
+    ),
+    max_wait,
+  )
+
+  earlier = buses.count(bus => bus < hours.from)
+  expect made.exceptions == alone.exceptions.map(at => at + earlier)
+  expect made.rules == alone.rules.map(rule => Rule {
+    ..rule,
+    first: rule.first + earlier,
+    last: rule.last + earlier,
+  })
+}
+
+test "departures in the hours are grouped as if there were no others" (
+  day: Day,
+  max_wait: u8,
+  sketch: DayHours,
+) {
+  check_grouping(day.transfer(), max_wait % 45, day.hours(sketch))
+}
+
+// A cycle that's longer than the hours could only be tried by looking past their end.
+test "departures in the hours are grouped as if there were no others, where the routes drift" {
+  transfer = bus_to_ferry(
+    "first 6:00; every {each(5, 8, 10)} until 10:00",
+    "first 6:21; every {each(24, 25, 29)} until 10:30; every 9 until 13:00",
+  )
+
+  (from, max_wait) = (each(360, 385), each(6, 10, 15))
+  for until in from + 1..620 by 10 { check_grouping(transfer, max_wait, Hours { from, until }) }
 }

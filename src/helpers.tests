@@ -1,5 +1,6 @@
 // Builds routes and transfers for tests.
 import ./card { Rule }
+import ./clock { Hours }
 import ./timetable
 import ./transfer { Period, Transfer }
 
@@ -199,6 +200,18 @@ pub fn waits(
   }
 
   found
+}
+
+// The makings of some hours. Each end is on a bus, or a minute to either side of it.
+pub type DayHours { buses: (u8, u8), nudges: (Nudge, Nudge) }
+type Nudge = Int where -1 <= it <= 1
+
+pub fn Day.hours(self, sketch: DayHours) -> Hours {
+  buses = @buses()
+  one = max(buses[Int(sketch.buses.0) % buses.size] + sketch.nudges.0, 0)
+  other = max(buses[Int(sketch.buses.1) % buses.size] + sketch.nudges.1, 0)
+  from = min(one, other)
+  Hours { from, until: max(max(one, other), from + 1) }
 }
 
 // The makings of a rule. Rules that are generated directly almost never fit a day.
