@@ -3,7 +3,7 @@
 import ./card { Card }
 import ./clock { Minutes }
 import ./condense
-import ./helpers { Day, Sketch, bus_to_ferry }
+import ./helpers { Day, DayHours, Sketch, bus_to_ferry }
 import ./reading { number_after, sentences, times_in }
 import ./transfer { Period }
 import ./wording
@@ -185,6 +185,49 @@ test "an expansion has a row for each good bus, with its true times" (day: Day, 
       times: List<Int> = [bus, gets_off, gets_off + day.walk, facts.ferry_for(bus)]
       (times, facts.waits.get(bus))
     })
+}
+
+test "a card for some hours, followed or expanded, gives exactly the good buses in them" (
+  day: Day,
+  sketch: DayHours,
+) {
+  (facts, hours) = (facts_of(day), day.hours(sketch))
+  for max_wait in [0, 5, 10, 17, 25, 50] {
+    limit = Minutes(max_wait + day.margin)
+    card = condense.card_for(day.transfer(), limit, hours)
+    (page, listing) = (wording.card_text(card), wording.expanded_text(card))
+    good = facts.good(limit).filter(bus => hours.from <= bus < hours.until)
+    expect follow(page, facts) == good
+    expect paragraphs(listing).1.lines()[1..].map(row => times_in(row)[0]) == good
+
+    // The advice names no bus outside the hours, even to skip it. A wait's sentence names a ferry.
+    for sentence in sentences(paragraphs(page).1).filter(said => not said.starts_with("You'd")) {
+      expect times_in(sentence).all(bus => hours.from <= bus < hours.until)
+    }
+
+    check_last_connection(page, facts, limit)
+    check_last_connection(listing, facts, limit)
+  }
+}
+
+test "a page for some hours states them, and keeps the lines of periods with a bus in them" (
+  day: Day,
+  sketch: DayHours,
+) {
+  hours = day.hours(sketch)
+  buses = day.buses().filter(bus => hours.from <= bus < hours.until)
+  all_day = sentences(paragraphs(wording.card_text(condense.card_for(day.transfer(), 10))).0)
+  var kept = List<Text>()
+  for at, period in day.periods() {
+    if buses.any(bus => period.from <= bus < period.until) { kept.push(all_day[at + 1]) }
+  }
+
+  card = condense.card_for(day.transfer(), 10, hours)
+  for page in [wording.card_text(card), wording.expanded_text(card)] {
+    said = sentences(paragraphs(page).0)
+    expect times_in(said[0]) == [Int(hours.from), Int(hours.until)]
+    expect said[1].starts_with("Wait at most") and said[2..] == kept
+  }
 }
 
 // Generated days seldom stay steady for long, so this tries every pair of intervals over a night.

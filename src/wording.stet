@@ -1,7 +1,7 @@
 // Puts a card into a passenger's words.
 import unicode
 import ./card { Card, Rule }
-import ./clock { Time }
+import ./clock { Hours, Time }
 import ./layout
 import ./transfer { Period, Transfer }
 
@@ -45,19 +45,27 @@ fn page(card: Card, body: Str) -> Text {
   transfer = card.transfer
   terms = "Wait at most {card.max_wait.with_noun("minute")} "
     + "(ride {transfer.ride}, walk {transfer.walk}, safety margin {transfer.margin})."
-  var opening = layout.heading(transfer.title()) + layout.paragraph(terms)
+  var opening = layout.heading(transfer.title())
+  if card.hours is some(hours) { opening += layout.paragraph(hours_sentence(hours)) }
+  opening += layout.paragraph(terms)
   for period in transfer.periods.sorted_by(period => period.from) {
-    opening += layout.paragraph(period_sentence(transfer, period))
+    if period_sentence(card, period) is some(sentence) { opening += layout.paragraph(sentence) }
   }
 
   middle = if body.is_empty() { layout.paragraph(nothing_to_take(card)) } else { "{body}" }
   [opening, middle, layout.paragraph(last_connection(card))].join("\n")
 }
 
-fn period_sentence(transfer: Transfer, period: Period) -> Text {
-  proved require transfer.periods.has(period)
+fn hours_sentence(hours: Hours) -> Text {
+  "This card is for leaving at or after {clock.show(hours.from)} "
+    + "and before {clock.show(hours.until)}."
+}
 
+// Describes the whole period, unless none of its departures is in the card's hours.
+fn period_sentence(card: Card, period: Period) -> Text? {
+  transfer = card.transfer
   within = transfer.feeder.schedule.departures.filter(time => period.spans(time))
+  if not within.any(time => clock.is_within(time, card.hours)) { return none }
   which = match within {
     [first, .., last] => "From the {clock.show(first)} to the {clock.show(last)}"
     else => "On the {clock.show(within[0])}"

@@ -106,3 +106,42 @@ test "a slow bus after the last connection isn't named as missing it" {
   expect said(every_ten, "first 10:00", 30, "ride 45 from 9:30 until 9:41")
     .ends_with("Last connection: the 9:20 bus, for the 10:00 ferry. You wait 22 minutes.")
 }
+
+test "the hours have a line above the terms, which wraps" {
+  card =
+    condense.card_for(bus_to_ferry(every_ten, half_hourly), 10, Hours { from: 1440, until: 1530 })
+  expect each(card_text(card), expanded_text(card)).lines()[2..7] == [
+    "This card is for leaving at or after 0:00 (next day) and before 1:30",
+    "(next day).",
+    "Wait at most 10 minutes (ride 14, walk 4, safety margin 2).",
+    "",
+    "No bus meets that waiting limit.",
+  ]
+}
+
+test "a period's line goes by its departures, and not by its own times" {
+  transfer = bus_to_ferry(every_ten, half_hourly, periods: "ride 20 from 9:55 until 10:25")
+  (hours, has_line) = each(
+    ("9:00-10:00", false),
+    ("9:00-10:01", true),
+    ("10:01-10:10", false),
+    ("10:20-11:00", true),
+    ("10:21-11:00", false),
+  )
+
+  expect card_text(condense.card_for(transfer, 10, Hours.read(hours))).lines()[4]
+    == if has_line {
+      "From the 10:00 to the 10:20 bus, the ride takes 20 minutes."
+    } else {
+      ""
+    }
+}
+
+test "the last connection and its warning are the whole day's, whatever the hours" {
+  transfer = bus_to_ferry(every_ten, "first 10:00", periods: "ride 45 from 9:20 until 9:21")
+  hours = Hours.read(each("0:00-1:00", "9:00-9:10", "9:30-9:50", "12:00-13:00"))
+  expect card_text(condense.card_for(transfer, 10, hours)).ends_with(
+    "\n\nLast connection: the 9:40 bus, for the 10:00 ferry. You wait 2 minutes.\n"
+      + "The 9:20 leaves earlier but misses the last ferry.\n"
+  )
+}
