@@ -6,7 +6,7 @@ import io
 import system
 import unicode
 import ./card { Card }
-import ./clock { Minutes }
+import ./clock { Hours, Minutes }
 import ./condense
 import ./reports
 import ./timetable { Timetable }
@@ -22,6 +22,7 @@ type Command =
 
 data CardOptions {
   max_wait: Minutes = 10,  // the longest wait to recommend, counting the safety margin
+  hours: Hours?,           // only departures in this part of the day, such as 7:00-9:30
   from: Text?,             // only connections from this route
   to: Text?,               // only connections to this route
 }
@@ -34,7 +35,10 @@ data Choice {
 Command is cli.Cli
 
 CardOptions is cli.Cli {
-  max_wait as "-w --max-wait MINUTES", from as "--from ROUTE", to as "--to ROUTE"
+  max_wait as "-w --max-wait MINUTES",
+  hours as "--hours TIME-TIME",
+  from as "--from ROUTE",
+  to as "--to ROUTE"
 }
 
 Choice is cli.Cli { from as "--from ROUTE", to as "--to ROUTE" }
@@ -77,7 +81,7 @@ fn is_wanted(name: Str, wanted: Text?) -> Bool {
 
 fn read_cards(file: cli.FileOrDash, options: CardOptions) -> List<Card> {
   read_transfers(file, Choice { from: options.from, to: options.to })
-    .map(transfer => condense.card_for(transfer, options.max_wait))
+    .map(transfer => condense.card_for(transfer, options.max_wait, options.hours))
 }
 
 fn run(command: Command) {

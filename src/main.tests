@@ -333,3 +333,175 @@ test "expand warns of each earlier bus that misses the last ferry" with scenario
     expect run_command("expand -", input: input) == printed(expected)
   })
 }
+
+const harbour = """
+  route Bus 12
+    vehicle bus
+    first 6:00
+    every 20 until 9:00
+    every 10 until 16:00
+    every 15 until 19:00
+    every 30 until 23:30
+  route Harbour Ferry
+    vehicle ferry
+    first 6:35
+    every 30 until 12:05
+    then 13:05
+    every 30 until 19:05
+    every 60 until 22:05
+    then 23:15
+  connect Bus 12 -> Harbour Ferry
+    ride 14
+    walk 4
+    margin 2
+  """
+
+const coast = """
+  route Coast Train
+    vehicle train
+    first 6:12
+    every 40 until 24:15
+  connect Bus 12 -> Coast Train
+    ride 8
+    walk 2
+    margin 2
+  """
+
+test "--hours keeps the rules that fall in them, and the day's last connection" with scenarios {
+  expected = """
+    Bus 12 to Harbour Ferry
+    =======================
+    This card is for leaving at or after 16:00 and before 23:00.
+    Wait at most 10 minutes (ride 14, walk 4, safety margin 2).
+
+    * Take the 16:15 or every second bus after it, up to the 18:45.
+        This repeats every 30 minutes: leave at :15 or :45 past the hour.
+
+    Last connection: the 22:30 bus, for the 23:15 ferry. You wait 27
+    minutes, which is over the limit.
+    """
+
+  with_tool(() => {
+    expect run_command("cards - --hours 16:00-23:00", input: harbour) == printed(expected)
+  })
+}
+
+test "--hours starts a rule on its first good bus in them" with scenarios {
+  expected = """
+    Bus 12 to Harbour Ferry
+    =======================
+    This card is for leaving at or after 10:10 and before 0:00 (next day).
+    Wait at most 10 minutes (ride 14, walk 4, safety margin 2).
+
+    * Take the 10:10 or every third bus after it, up to the 15:40.
+        This repeats every 30 minutes: leave at :10 or :40 past the hour.
+        Exception: don't take the 12:10. You'd wait 37 minutes for the 13:05
+        ferry.
+    * Take the 16:15 or every second bus after it, up to the 18:45.
+        This repeats every 30 minutes: leave at :15 or :45 past the hour.
+
+    Last connection: the 22:30 bus, for the 23:15 ferry. You wait 27
+    minutes, which is over the limit.
+    """
+
+  with_tool(() => {
+    expect run_command("cards - --hours 10:10-24:00", input: harbour) == printed(expected)
+  })
+}
+
+test "expand --hours lists just their rows, and just their periods" with scenarios {
+  input = "{harbour}\nride 22 from 7:00 until 9:30\nride 22 from 16:00 until 18:30"
+  expected = """
+    Bus 12 to Harbour Ferry
+    =======================
+    This card is for leaving at or after 17:01 and before 23:00.
+    Wait at most 10 minutes (ride 14, walk 4, safety margin 2).
+    From the 16:00 to the 18:15 bus, the ride takes 22 minutes.
+
+    Bus 12  Get off  End of walk  Harbour Ferry  Wait
+     17:30    17:52        17:56          18:05     9
+     18:00    18:22        18:26          18:35     9
+     18:45    18:59        19:03          19:05     2
+
+    Last connection: the 22:30 bus, for the 23:15 ferry. You wait 27
+    minutes, which is over the limit.
+    """
+
+  with_tool(() => {
+    expect run_command("expand - --hours 17:01-23:00", input: input) == printed(expected)
+  })
+}
+
+test "--hours applies to each card, even if nothing in them meets the limit" with scenarios {
+  expected = """
+    Bus 12 to Harbour Ferry
+    =======================
+    This card is for leaving at or after 19:00 and before 23:45.
+    Wait at most 10 minutes (ride 14, walk 4, safety margin 2).
+
+    No bus meets that waiting limit.
+
+    Last connection: the 22:30 bus, for the 23:15 ferry. You wait 27
+    minutes, which is over the limit.
+
+    Bus 12 to Coast Train
+    =====================
+    This card is for leaving at or after 19:00 and before 23:45.
+    Wait at most 10 minutes (ride 8, walk 2, safety margin 2).
+
+    * Take the 20:00 or the 22:00.
+
+    Last connection: the 23:30 bus, for the 0:12 (next day) train. You wait
+    32 minutes, which is over the limit.
+    """
+
+  with_tool(() => {
+    expect run_command("cards - --hours 19:00-23:45", input: "{harbour}\n{coast}")
+      == printed(expected)
+  })
+}
+
+test "--hours works together with --to and --max-wait" with scenarios {
+  expected = """
+    Bus 12 to Harbour Ferry
+    =======================
+    This card is for leaving at or after 21:00 and before 23:00.
+    Wait at most 30 minutes (ride 14, walk 4, safety margin 2).
+
+    * Take the 21:30 or the 22:30.
+
+    Last connection: the 22:30 bus, for the 23:15 ferry. You wait 27
+    minutes.
+    """
+
+  with_tool(() => {
+    expect run_command(
+      "cards - --to 'harbour ferry' --max-wait 30 --hours 21:00-23:00",
+      input: "{harbour}\n{coast}",
+    ) == printed(expected)
+  })
+}
+
+test "hours in which nothing leaves aren't an error" with scenarios {
+  with_tool(() => {
+    result = run_command("{each("cards", "expand")} small -w 12 --from bus --hours 3:00-4:00")
+    expect result.exit_code == 0 and result.stdout.contains("\nNo bus meets that waiting limit.\n")
+  })
+}
+
+test "bad hours exit with 2, and the message names --hours" with scenarios {
+  command = each("cards", "expand")
+  hours = each("22:00-0:30", "7:00", "7:00-7:00", "7:00-48:00", "'7:00 - 9:30'", "-9:30", "''", "")
+  with_tool(() => {
+    result = run_command("{command} - --hours {hours}", input: harbour)
+    expect result.exit_code == 2 and result.stdout == "" and result.stderr.contains("--hours")
+  })
+}
+
+test "only cards and expand take --hours, and their help says so" with scenarios {
+  with_tool(() => {
+    result = run_command("{each("cycles", "departures")} - --hours 7:00-9:30", input: harbour)
+    expect result.exit_code == 2 and result.stdout == ""
+    expect run_command("{each("cards", "expand")} --help").stdout.contains("--hours TIME-TIME")
+  })
+}
