@@ -101,8 +101,32 @@ fn run(command: Command) {
   }
 }
 
+fn has_bad_hours() -> Bool {
+  args = Env.args()
+  for at, arg in args {
+    if arg == "--" { break }
+    if arg == "--hours" and args.get(at + 1) is some(value) and Hours.read(value) is none {
+      return true
+    }
+
+    if arg.strip_prefix("--hours=") is some(value) and Hours.read(value) is none { return true }
+  }
+
+  false
+}
+
 fn main() -> u8 {
-  command = cli.read<Command>("connections") catch e { return cli.report(e) }
+  command = cli.read<Command>("connections") catch e {
+    // The shell splits `--hours 7:00 - 9:30`, and cli would blame FILE for the words left over.
+    if e.reason is :too_many and has_bad_hours() {
+      return cli.report(
+        cli.invalid("connections", "--hours {system.unquoted_line(clock.hours_form)}")
+      )
+    }
+
+    return cli.report(e)
+  }
+
   run(command) catch failure {
     return io.report(failure.exit_code, "connections: {system.unquoted_line(failure.message)}")
   }

@@ -498,6 +498,16 @@ test "bad hours exit with 2, and the message names --hours" with scenarios {
   })
 }
 
+test "hours with unquoted spaces get the same message, and a second file doesn't" with scenarios {
+  hours =
+    each("--hours 7:00 - 9:30", "--hours 7:00 -9:30", "--hours 7:00- 9:30", "--hours=7:00 9:30")
+  with_tool(() => {
+    expect run_command("cards small {hours}") == run_command("cards small --hours 7:00")
+    expect run_command("expand {hours} small") == run_command("expand small --hours 7:00")
+    expect run_command("cards small other --hours 7:00-9:30").stderr.contains("too many arguments")
+  })
+}
+
 test "only cards and expand take --hours, and their help says so" with scenarios {
   with_tool(() => {
     result = run_command("{each("cycles", "departures")} - --hours 7:00-9:30", input: harbour)
