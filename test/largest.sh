@@ -51,3 +51,15 @@ for command in cards expand; do
   expect_count "$(sed -n '/^Last connection/,$p' out | grep -o '[0-9]:[0-9]' | wc -l)" $((2 + 1425)) \
     "missed buses in $command"
 done
+
+# The widest hours leave out only the 47:59, which reaches no ferry, so they add only their line.
+for command in cards expand; do
+  for file in full periods; do
+    "$PROGRAM" $command $file --max-wait 20 > whole
+    "$PROGRAM" $command $file --max-wait 20 --hours 0:00-47:59 > out
+    sed '/^This card is for/d' out | cmp - whole
+  done
+
+  "$PROGRAM" $command periods --max-wait 20 --hours 12:00-36:00 > out
+  expect_count "$(grep -c '^On the' out)" 1440 "periods in $command for some hours"
+done
