@@ -31,6 +31,11 @@ a passenger can remember. Build it with `stet release -o out/connections`.
 runs from the end of the walk to the onward departure, so it includes the safety margin. `--from` and
 `--to` choose connections by route, for all but `departures`. FILE may be `-`, for standard input.
 
+`--hours 7:00-9:30` makes `cards` and `expand` cover only the departures of the first route that leave
+at or after 7:00, and before 9:30. Each card says so above its waiting limit. The two times are written
+as in a timetable, with a hyphen and no spaces, and the second has to be later, so a card that runs
+past midnight is `--hours 22:00-24:30`. The last connection and its warning are still the whole day's.
+
 It exits with 1 for a mistake in the timetable, 2 for a bad command line or a file that can't be
 read, 3 if output was lost, and 141 if a pipe's reader went away.
 
@@ -82,27 +87,28 @@ Periods may touch. It's a mistake if one is written in any other form, if its `u
 its `from`, if it overlaps another, or if the first route has no departure in it, as when 0:30 was
 meant as 24:30.
 
-`cards` and `expand` give each period a line below the waiting limit, and `cycles` ends each stretch's
-heading with its ride, unless the stretch is too late. A later bus can arrive before an earlier one, so
-the last connection's paragraph warns of each earlier one that doesn't work, whatever the limit:
+`cards` and `expand` give each period a line below the waiting limit, unless none of its departures is
+in `--hours`. `cycles` ends each stretch's heading with its ride, unless the stretch is too late. A
+later bus can arrive before an earlier one, so the last connection's paragraph warns of each earlier
+one that doesn't work, whatever the limit:
 
     The 18:30 leaves earlier but misses the last ferry.
 
 ## What's proved, and what's tested
 
-These are proved for every timetable and waiting limit, with each departure taking the ride in force
-when it leaves. The last column says where each proof stops.
+These are proved for every timetable, waiting limit and choice of hours, with each departure taking the
+ride in force when it leaves. The last column says where each proof stops.
 
 | About | Proved | Only tested |
 |-|-|-|
 | Reading | In an accepted file, only blank lines and comments are skipped. Every other line gives its route or connection just the name, vehicle, time, minutes or period that it says, and there are no other routes, connections or periods. Each period has a departure and overlaps no other, which is checked on every file. Nothing goes to standard output from a file with a mistake in one of its lines. | Splitting each line into its keyword and the rest, once and in order, which is where these proofs start. That a good file is accepted, and that a refusal names the right line. |
 | Departures | A route's departures are exactly those that its `first`, `every` and `then` lines give. They're in order, and none falls before the service starts, in a break or after it ends. A part of the day that lasts as long as its interval has a departure, which is checked on every file. | The printed list. |
-| Cards | Each trip in an expanded card is between real departures, leaves the whole walk and the safety margin, catches the earliest departure that it safely can, and has a wait within the limit. No departure that meets the limit is left out, repeated or out of order. A card's rules don't overlap, they begin and end on good departures, and those that count departures cover evenly spaced ones. | The card's words, including each period's line, and the rows of `expand`. That a rule's advice repeats no sooner than it says, and that each departure it names comes round again. That cards come out short has examples but no model. |
-| The last connection | Every card has one whenever any departure works. It leaves the walk and the margin, it catches the earliest departure that it safely can, and no later one works. Each earlier departure either connects or is in the card's warning, and never both. None in the warning is recommended. | Its words and the warning's, and that it's printed apart from the rest. |
+| Cards | Each trip in an expanded card is between real departures, leaves the whole walk and the safety margin, catches the earliest departure that it safely can, has a wait within the limit, and leaves in the card's hours, if it has any. No departure in those hours that meets the limit is left out, repeated or out of order. A card's rules don't overlap, they begin and end on good departures, and those that count departures cover evenly spaced ones. No rule begins, ends or has an exception outside the hours. | The card's words, including the hours' line and which periods have one, and the rows of `expand`. That departures in the hours are grouped as if there were no others. That a rule's advice repeats no sooner than it says, and that each departure it names comes round again. That cards come out short has examples but no model. |
+| The last connection | Every card has one whenever any departure of the day works, in its hours or not. It leaves the walk and the margin, it catches the earliest departure that it safely can, and no later one works. Each earlier departure either connects or is in the card's warning, and never both. None in the warning is recommended. | Its words and the warning's, and that it's printed apart from the rest. |
 | Cycles | Each departure is in one stretch of the day, with its true ride and wait, or else is truly too late. In a stretch that has a cycle, departures are evenly spaced, and two have the same wait just when they're a whole number of cycles apart. A cycle is found wherever each route has three evenly spaced departures around the trip. | What `cycles` prints. That a stretch lasts for as long as both intervals and the ride do. |
-| Crashes | No command can panic, on any input. That doesn't cover running out of memory. | Time, on the fullest possible day, with and without periods. |
+| Crashes | No command can panic, on any input. That doesn't cover running out of memory. | Time, on the fullest possible day, with and without periods and hours. |
 
-The options, and the exit codes, are only tested too.
+The options, including how `--hours` is read, and the exit codes, are only tested too.
 
 Choosing a card's rules is only proved not to panic. Each rule is checked as the card is made, and
 one that couldn't be worded truly is left out, which makes the card longer but not wrong. A test
