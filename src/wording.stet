@@ -63,6 +63,8 @@ fn hours_sentence(hours: Hours) -> Text {
 
 // Describes the whole period, unless none of its departures is in the card's hours.
 fn period_sentence(card: Card, period: Period) -> Text? {
+  proved require card.transfer.periods.has(period)
+
   transfer = card.transfer
   within = transfer.feeder.schedule.departures.filter(time => period.spans(time))
   if not within.any(time => clock.is_within(time, card.hours)) { return none }
