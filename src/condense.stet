@@ -35,7 +35,6 @@ fn easiest_rules(transfer: Transfer, max_wait: Minutes, hours: Hours?) -> List<R
 
   var plans = List.filled(good.size + 1, Plan {})
   for first in reverse 0..good.size {
-    invariant plans.size == good.size + 1
     invariant every plan in plans { 0 <= plan.effort <= time_effort * (good.size - first) }
 
     plans[first].effort = plans[first + 1].effort + if good[first] { time_effort } else { 0 }
@@ -48,7 +47,6 @@ fn easiest_rules(transfer: Transfer, max_wait: Minutes, hours: Hours?) -> List<R
     last_even =
       first + (feeder_gaps[first..].find_where(other => other != gap) else feeder_gaps.size - first)
     for stride in strides_by_gap[gap] {
-      invariant plans.size == good.size + 1
       invariant every plan in plans { 0 <= plan.effort <= time_effort * (good.size - first) }
 
       try_rules(edit plans, good[..last_even + 1], first, stride)

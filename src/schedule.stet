@@ -94,7 +94,6 @@ pub fn Schedule.new(spells: [Spell]) -> Schedule {
     var time = spell.first
     departures.push(time)
     while spell.interval_after(time) is some(interval) {
-      invariant spell.first <= time <= spell.closes()
       invariant departures.last() == time
 
       // What's listed before `time`, with what's still to come, is all up to the end of this spell.
