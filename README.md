@@ -96,22 +96,24 @@ one that doesn't work, whatever the limit:
 
 ## What's proved, and what's tested
 
-These are proved for every timetable, waiting limit and choice of hours, with each departure taking the
-ride in force when it leaves. The last column says where each proof stops.
+The proofs hold for every timetable, waiting limit and choice of hours, with each departure taking the
+ride in force when it leaves. They're about the answers that the program works out. **Printing those
+answers is only tested**: a card's words, which periods get a line, the last connection having its own
+paragraph, and what `expand`, `cycles` and `departures` show. So are reading the options, choosing
+which connections to show, and the exit codes.
 
 | About | Proved | Only tested |
 |-|-|-|
-| Reading | In an accepted file, only blank lines and comments are skipped. Every other line gives its route or connection just the name, vehicle, time, minutes or period that it says, and there are no other routes, connections or periods. Each period has a departure and overlaps no other, which is checked on every file. Nothing goes to standard output from a file with a mistake in one of its lines. | Splitting each line into its keyword and the rest, once and in order, which is where these proofs start. That a good file is accepted, and that a refusal names the right line. |
-| Departures | A route's departures are exactly those that its `first`, `every` and `then` lines give. They're in order, and none falls before the service starts, in a break or after it ends. A part of the day that lasts as long as its interval has a departure, which is checked on every file. | The printed list. |
-| Cards | Each trip in an expanded card is between real departures, leaves the whole walk and the safety margin, catches the earliest departure that it safely can, has a wait within the limit, and leaves in the card's hours, if it has any. No departure in those hours that meets the limit is left out, repeated or out of order. A card's rules don't overlap, they begin and end on good departures, and those that count departures cover evenly spaced ones. No rule begins, ends or has an exception outside the hours. | The card's words, including the hours' line and which periods have one, and the rows of `expand`. That departures in the hours are grouped as if there were no others. That a rule's advice repeats no sooner than it says, and that each departure it names comes round again. That cards come out short has examples but no model. |
-| The last connection | Every card has one whenever any departure of the day works, in its hours or not. It leaves the walk and the margin, it catches the earliest departure that it safely can, and no later one works. Each earlier departure either connects or is in the card's warning, and never both. None in the warning is recommended. | Its words and the warning's, and that it's printed apart from the rest. |
-| Cycles | Each departure is in one stretch of the day, with its true ride and wait, or else is truly too late. In a stretch that has a cycle, departures are evenly spaced, and two have the same wait just when they're a whole number of cycles apart. A cycle is found wherever each route has three evenly spaced departures around the trip. | What `cycles` prints. That a stretch lasts for as long as both intervals and the ride do. |
-| Crashes | No command can panic, on any input. That doesn't cover running out of memory. | Time, on the fullest possible day, with and without periods and hours. |
+| Reading | In an accepted file, only blank lines and comments are skipped. Every other line gives its route or connection just the name, vehicle, time, minutes or period that it says, and there are no other routes, connections or periods. Each period has a departure and overlaps no other, which is checked on every file. Nothing goes to standard output from a file that's refused. | Splitting the lines into keywords and values, with none repeated or reordered. That a good file is accepted. That every kind of mistake is refused, such as an `until` that's earlier than the one above it, and that the refusal names the right line. |
+| Departures | A route's departures are exactly those that its `first`, `every` and `then` lines give. They're in order, and none falls before the service starts, in a break or after it ends. A part of the day that lasts as long as its interval has a departure, which is checked on every file. | |
+| Cards | A card recommends exactly the departures that meet the waiting limit and leave in its hours, if it has any. Expanding it gives each of them once, in order. Each trip leaves the whole walk and the safety margin, and catches the earliest onward departure that it safely can. | |
+| A card's rules | Rules don't overlap, and each begins and ends on a recommended departure. One that counts buses, as in "every third bus", covers only evenly spaced ones. No rule begins, ends or has an exception outside the hours. | That a rule's advice repeats no sooner than it says, and that each departure that it names comes round again. That `--hours` groups its departures as if there were no others. That cards come out short, which is tested only on examples. |
+| The last connection | Every card has one whenever any departure of the day works, in its hours or not. It leaves the walk and the margin, it catches the earliest onward departure that it safely can, and no later one works. Each earlier departure either connects or is in the card's warning, and never both. None in the warning is recommended. | |
+| Cycles | Each departure is in one stretch of the day, with its true ride and wait, or else is truly too late. In a stretch that has a cycle, departures are evenly spaced, and two have the same wait just when they're a whole number of cycles apart. A cycle is found wherever each route has three evenly spaced departures around the trip. | That a stretch lasts for as long as both intervals and the ride do. |
+| Crashes | No command can crash, on any input, unless it runs out of memory. | Speed, on the fullest possible day, with and without periods and hours. |
 
-The options, including how `--hours` is read, and the exit codes, are only tested too.
-
-Choosing a card's rules is only proved not to panic. Each rule is checked as the card is made, and
-one that couldn't be worded truly is left out, which makes the card longer but not wrong. A test
+What's proved of a card's rules holds because each is checked as the card is made. One that fails the
+check is left out and its departures are listed one by one, so the card is longer but not wrong. A test
 checks that this doesn't happen on generated days.
 
 The tests of printed pages read them back, and compare them with a minute-by-minute model of a
