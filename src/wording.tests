@@ -31,6 +31,27 @@ test "exceptions follow their rule" {
   )
 }
 
+test "a card doesn't say to leave at :20 if every :20 waits too long" {
+  ferry = "first 7:05; then 7:25; then 8:05; then 8:25; then 9:05; then 9:25"
+  expect not said("first 6:40; every 10 until 9:00", ferry, 10).contains(" :20")
+}
+
+test "a rule gives no minutes past the hour if the only bus at one of them is an exception" {
+  ferry = "first 9:20; every 15 until 9:35; then 10:05; every 15 until 10:35"
+  expect said("first 9:00; every 5 until 10:15", ferry, 5).contains(
+    "* Take the 9:00 or every third bus after it, up to the 10:15. This repeats every 15 minutes. "
+      + "Exception: don't take the 9:30."
+  )
+}
+
+test "a rule doesn't say to avoid a minute at which its only bus is good" {
+  ferry = "first 9:30; every 20 until 9:50; then 9:55; then 10:10; every 20 until 10:50"
+  expect said("first 9:00; every 5 until 10:30", ferry, 12).contains(
+    "* Take any bus from the 9:00 to the 10:30, but not the 9:15 or every fourth bus after it. "
+      + "This repeats every 20 minutes. Exception: you can also take the 9:35."
+  )
+}
+
 test "a rule runs on through a change of ride, and skips a bus that misses the last ferry" {
   expect said(
     every_ten,
