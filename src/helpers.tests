@@ -214,6 +214,26 @@ pub fn Day.hours(self, sketch: DayHours) -> Hours {
   Hours { from, until: max(max(one, other), from + 1) }
 }
 
+// A Day's ferries keep an interval for a while, but these sail at any minutes past each hour.
+pub type HourlyDay { gap: HourlyGap, first: Start, length: Length, sailings: Sailings }
+type HourlyGap = Int where 1 <= it <= 60 and 60 % it == 0
+type Length = Int where 60 <= it <= 300
+type Sailings = List<PastTheHour> where 1 <= it.size <= 5
+type PastTheHour = Int where 0 <= it <= 59
+
+pub fn HourlyDay.buses(self) -> List<Int> {
+  List.filled_by(@length / @gap + 1, at => 6 * 60 + @first + at * @gap)
+}
+
+// The ferries begin before the buses, and go on after them.
+pub fn HourlyDay.ferries(self) -> List<Int> {
+  List.filled_by(10 * 60, minute => 5 * 60 + minute).filter(time => @sailings.has(time % 60))
+}
+
+pub fn one_by_one(departures: [Int]) -> Text {
+  "first {departures.map(time => written(time)).join("; then ")}"
+}
+
 // The makings of a rule. Rules that are generated directly almost never fit a day.
 pub type Sketch { passed_over: Few, length: Few, marks: Marks }
 type Marks = List<Bool> where it.size <= 6

@@ -3,7 +3,7 @@
 import ./card { Card }
 import ./clock { Minutes }
 import ./condense
-import ./helpers { Day, DayHours, Sketch, bus_to_ferry }
+import ./helpers { Day, DayHours, HourlyDay, Sketch, bus_to_ferry, one_by_one }
 import ./reading { number_after, sentences, times_in }
 import ./transfer { Period }
 import ./wording
@@ -64,6 +64,7 @@ fn follow(card: Str, facts: Facts) -> List<Int> {
   if advice.starts_with("No bus meets that waiting limit") { return [] }
 
   var taken = List<Int>(), series = Series {}, counted = List<Int>(), skipped = 0
+  var named_minutes = List<Series>()
   for sentence in sentences(advice) {
     if sentence.starts_with("Take any") or sentence.contains("up to") {
       series = read_series(sentence, facts.buses)
@@ -80,6 +81,11 @@ fn follow(card: Str, facts: Facts) -> List<Int> {
       if sentence.ends_with("past the hour") {
         expect sentence.contains("avoid") == series.is_avoided
         expect series.taken(bus => sentence.contains(":{(bus % 60).zero_pad(2)}")) == counted
+        for minute in 0..60 {
+          if not sentence.contains(":{minute.zero_pad(2)}") { continue }
+          buses = series.buses.filter(bus => bus % 60 == minute)
+          named_minutes.push(Series { ..series, buses })
+        }
       }
     } else if sentence.starts_with("Exception: don't") {
       skipped = times_in(sentence)[0]
@@ -94,6 +100,11 @@ fn follow(card: Str, facts: Facts) -> List<Int> {
       expect sentence.starts_with("Take") or sentence.starts_with("Exception: you can also take")
       taken.extend(times_in(sentence))
     }
+  }
+
+  // What's said of each minute past the hour still holds for some bus, after all the exceptions.
+  for named in named_minutes {
+    expect named.buses.any(bus => taken.has(bus) != named.is_avoided)
   }
 
   expect not taken.is_empty()
@@ -246,6 +257,16 @@ test "long steady services read back, for each pair of intervals" {
   card = wording.card_text(condense.card_for(transfer, limit))
   expect follow(card, facts) == facts.good(limit)
   check_last_connection(card, facts, limit)
+}
+
+test "a card reads back, however the ferries are spaced in each hour" (day: HourlyDay) {
+  (buses, ferries) = (day.buses(), day.ferries())
+  transfer = bus_to_ferry(one_by_one(buses), one_by_one(ferries))
+  waits = helpers.waits(buses, ferries, _ => 18, 2)
+  facts = Facts { buses, waits, rides: List.filled(48 * 60, 14), walk: 4 }
+  for limit in [5, 10, 17, 25] {
+    expect follow(wording.card_text(condense.card_for(transfer, limit)), facts) == facts.good(limit)
+  }
 }
 
 // Generated days seldom have a rule that runs past a bus which misses the last ferry.

@@ -1,7 +1,7 @@
 // Puts a card into a passenger's words.
 import unicode
 import ./card { Card, Rule }
-import ./clock { Hours, Time }
+import ./clock { Hours, Interval, Time }
 import ./layout
 import ./transfer { Period, Transfer }
 
@@ -163,18 +163,40 @@ fn skip_note(card: Card, at: Size) -> Text {
 fn by_the_clock(card: Card, rule: Rule) -> Text {
   proved require card.rules.has(rule)
 
-  cycle = leaves(card, rule.first + rule.pattern.size) - leaves(card, rule.first)
-  repeats = "This repeats every {cycle.with_noun("minute")}"
+  repeats = "This repeats every {cycle_minutes(card, rule).with_noun("minute")}"
+  marks = hour_marks(card, rule).map(minute => ":{minute.zero_pad(2)}")
+  if marks.is_empty() { return "{repeats}." }
+
+  verb = if rule.is_told_by_gaps() { "avoid" } else { "leave at" }
+  "{repeats}: {verb} {one_of(marks)} past the hour."
+}
+
+fn cycle_minutes(card: Card, rule: Rule) -> Interval {
+  proved require card.rules.has(rule)
+
+  leaves(card, rule.first + rule.pattern.size) - leaves(card, rule.first)
+}
+
+// Returns the minutes past the hour to leave at, or else to avoid, if they'd help a passenger.
+fn hour_marks(card: Card, rule: Rule) -> List<Int> {
+  proved require card.rules.has(rule)
+
+  // Nobody is told to leave at a minute that's always bad, or to avoid one that's always good.
+  claim every minute in result {
+    any time in card.transfer.feeder.schedule.departures[rule.first..rule.last + 1] {
+      time % 60 == minute
+        and card.transfer.meets_limit(time, card.max_wait) != rule.is_told_by_gaps()
+    }
+  }
+
+  cycle = cycle_minutes(card, rule)
   named = rule.named()
   span = leaves(card, rule.last) - leaves(card, rule.first)
-  if 60 % cycle != 0 or named.size * (60 / cycle) > max_hour_marks or span < 60 {
-    return "{repeats}."
-  }
+  if 60 % cycle != 0 or named.size * (60 / cycle) > max_hour_marks or span < 60 { return [] }
 
   marks =
     named.flat_map(at => List.filled_by(60 / cycle, turn => (leaves(card, at) + turn * cycle) % 60))
-  verb = if rule.is_told_by_gaps() { "avoid" } else { "leave at" }
-  "{repeats}: {verb} {one_of(marks.sorted().map(minute => ":{minute.zero_pad(2)}"))} past the hour."
+  marks.sorted()
 }
 
 fn leaves(card: Card, at: Size) -> Time {
