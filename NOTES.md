@@ -16,6 +16,8 @@ None.
 6. Every recommendation, time, wait and cycle is true for the ride in force when my departure leaves.
 7. Any departure before the last connection either connects or is named in the card's warning, and
    never both, whatever hours the card is for.
+8. A rule never names a minute past the hour, to take or to avoid, that its exceptions overturn every
+   time.
 
 ## Other rules
 - The safety margin counts as waiting, so a limit below the margin recommends nothing.
@@ -27,6 +29,8 @@ None.
 - A card may use a pattern that only nearly repeats, since its advice is still exact. A bus every 10
   minutes and a ferry every 29 can give "every third bus", which "repeats every 30 minutes" for as long
   as the rule lasts, while `cycles` says that the waits take 290.
+- If a rule's exceptions overturn one of its minutes past the hour every time, it gives none of those
+  minutes, and says only how often it repeats.
 - A `connect` may be given twice, or from a route to itself. Each gets its own card.
 - A `ride` line with more than one word after `ride` is read as a period, so a badly written one is
   refused at its own line, wherever the plain ride is.

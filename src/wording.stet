@@ -196,7 +196,17 @@ fn hour_marks(card: Card, rule: Rule) -> List<Int> {
 
   marks =
     named.flat_map(at => List.filled_by(60 / cycle, turn => (leaves(card, at) + turn * cycle) % 60))
-  marks.sorted()
+  if marks.all(minute => is_ever_right(card, rule, minute)) { marks.sorted() } else { [] }
+}
+
+// A rule may only nearly repeat, so each of its departures at some minute can be an exception.
+fn is_ever_right(card: Card, rule: Rule, minute: Int) -> Bool {
+  proved require card.rules.has(rule)
+
+  card.transfer.feeder.schedule.departures[rule.first..rule.last + 1].any(
+    time => time % 60 == minute
+      and card.transfer.is_good(time, card.max_wait) != rule.is_told_by_gaps()
+  )
 }
 
 fn leaves(card: Card, at: Size) -> Time {
