@@ -334,6 +334,60 @@ test "expand warns of each earlier bus that misses the last ferry" with scenario
   })
 }
 
+// Returns a route that sails at two minutes past each of these hours.
+fn twice_hourly(first_hour: Int, last_hour: Int, early: Str, late: Str) -> Text {
+  hours = List.filled_by(last_hour - first_hour + 1, at => first_hour + at)
+  "first {hours.map(hour => "{hour}:{early}; then {hour}:{late}").join("; then ")}"
+}
+
+test "cards gives one rule for advice that's the same each hour" with scenarios {
+  input = bus_to_ferry(
+    "first 6:00; every 10 until 22:00",
+    twice_hourly(6, 22, "10", "35"),
+    "ride 14; walk 4; margin 2",
+  )
+  expected = """
+    Bus to Ferry
+    ============
+    Wait at most 10 minutes (ride 14, walk 4, safety margin 2).
+
+    * Take the 6:10, the 6:50 or every sixth bus after each of them, up to
+      the 21:50.
+        This repeats every 60 minutes: leave at :10 or :50 past the hour.
+
+    Last connection: the 22:00 bus, for the 22:35 ferry. You wait 17
+    minutes, which is over the limit.
+    """
+
+  with_tool(() => {
+    expect run_command("cards -", input: input) == printed(expected)
+  })
+}
+
+test "cards gives an hourly rule, and not a shorter one with an exception each hour"
+    with scenarios {
+  input = bus_to_ferry(
+    "first 6:40; every 10 until 9:00",
+    twice_hourly(7, 9, "05", "25"),
+    "ride 14; walk 4; margin 2",
+  )
+  expected = """
+    Bus to Ferry
+    ============
+    Wait at most 10 minutes (ride 14, walk 4, safety margin 2).
+
+    * Take the 6:40, the 7:00 or every sixth bus after each of them, up to
+      the 9:00.
+        This repeats every 60 minutes: leave at :00 or :40 past the hour.
+
+    Last connection: the 9:00 bus, for the 9:25 ferry. You wait 7 minutes.
+    """
+
+  with_tool(() => {
+    expect run_command("cards -", input: input) == printed(expected)
+  })
+}
+
 const harbour = """
   route Bus 12
     vehicle bus
