@@ -1,4 +1,4 @@
-import ./helpers { Day, DayHours, bus_to_ferry }
+import ./helpers { Day, DayHours, HourlyDay, bus_to_ferry, one_by_one }
 import ./schedule { Route, Schedule, Spell }
 
 // Shows each rule as its first and last positions and its pattern, and then the exceptions.
@@ -105,6 +105,44 @@ test "the card keeps each rule that's chosen, and what a rule names comes round 
   rules = easiest_rules(day.transfer(), max_wait % 45, none)
   expect card_for(day.transfer(), max_wait % 45).rules == rules
   expect rules.all(rule => rule.named().all(at => at + rule.pattern.size <= rule.last))
+}
+
+// A rule's words name the buses of a cycle to take, or else "any bus" and those to avoid.
+fn effort_of_rule(taken: Int, avoided: Int) -> Int {
+  rule_effort + time_effort * min(taken, avoided + 1)
+}
+
+fn effort_of_card(made: Card) -> Int {
+  skipped = made.exceptions.count(at => made.rules.any(rule => rule.covers(at)))
+  made.rules.sum(
+    rule => effort_of_rule(rule.pattern.count(mark => mark), rule.pattern.count(mark => not mark))
+  )
+    + skip_effort * skipped
+    + time_effort * (made.exceptions.size - skipped)
+}
+
+// The buses before and after the evenly spaced ones can always be listed.
+test "a card is no harder to remember than one hourly rule for its evenly spaced buses" (
+  day: HourlyDay,
+  has_other_buses: Bool,
+) {
+  even = day.buses()
+  end = even[even.size - 1]
+  buses = if has_other_buses { [301, 340] + even + [end + 7, end + 50] } else { even }
+  transfer = bus_to_ferry(one_by_one(buses), one_by_one(day.ferries()))
+  waits = helpers.waits(buses, day.ferries(), _ => 18, 2)
+  for limit in [5, 10, 17, 25, 45] {
+    good = even.filter(bus => waits[bus] <= limit)
+    [first, .., last] = good else continue
+    taken = good.filter(bus => bus < first + 60)
+    avoided = even.filter(bus => first <= bus < first + 60 and waits[bus] > limit)
+    named = if taken.size > avoided.size + 1 { avoided + [first] } else { taken }
+    if named.any(bus => bus + 60 > last) { continue }  // It doesn't come round again.
+
+    others = buses.count(bus => waits[bus] <= limit) - good.size
+    expect effort_of_card(card_for(transfer, limit))
+      <= effort_of_rule(taken.size, avoided.size) + time_effort * others
+  }
 }
 
 fn check_cycles(made: Card) {
