@@ -36,6 +36,11 @@ at or after 7:00, and before 9:30. Each card says so above its waiting limit. Th
 as in a timetable, with a hyphen and no spaces, and the second has to be later, so a card that runs
 past midnight is `--hours 22:00-24:30`. The last connection and its warning are still the whole day's.
 
+Where the first route is evenly spaced and its good departures repeat each hour, a card uses a rule if
+that's easier to remember than a list, however the onward route is spaced. A first route that's itself
+uneven, such as one at :00, :07, :15 and :22, may still give a list. So may one whose interval doesn't
+divide an hour, such as 40 minutes, since its departures aren't the same each hour.
+
 It exits with 1 for a mistake in the timetable, 2 for a bad command line or a file that can't be
 read, 3 if output was lost, and 141 if a pipe's reader went away.
 

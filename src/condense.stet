@@ -74,9 +74,15 @@ fn gaps(departures: [Time]) -> List<Interval> {
   found
 }
 
-// Returns the cycles, in departures, that this feeder gap makes with the onward route.
+// Returns the cycles, in departures, that this feeder gap makes with the onward route, and an hour.
 fn strides(feeder_gap: Interval, onward_gaps: Set<Interval>) -> List<Interval> {
-  Set.of(onward_gaps.map(onward_gap => cycle.length(feeder_gap, onward_gap))).keys().sorted()
+  var found =
+    Set.of(onward_gaps.map(onward_gap => cycle.length(feeder_gap, onward_gap))).keys().sorted()
+
+  // An onward route can be the same each hour without any of its gaps showing it. The hour comes
+  // last, so that it loses a tie to a cycle that the routes really make.
+  if 60 % feeder_gap == 0 { found.push_unique(60 / feeder_gap) }
+  found
 }
 
 // Tries repeating the `stride` departures from `first`, up to each later one, and keeps the result
