@@ -188,6 +188,51 @@ test "every command refuses a bad period, and periods with no plain ride" with s
   })
 }
 
+// The connection's last line is line 12.
+fn night_service() -> Text {
+  bus_to_ferry(
+    "first 5:00; every 30 until 25:30",
+    "first 5:20; every 30 until 25:50",
+    "ride 10; walk 3; margin 2",
+  )
+}
+
+test "every command refuses a period that has a night bus only by the watch" with scenarios {
+  command = each("cards", "expand", "cycles", "departures")
+  message = "-:13: Bus leaves at 0:00 (next day), which isn't in this period or any other "
+    + "(write times past midnight as 24:00 or later, or begin this period at its first departure)"
+  with_tool(() => {
+    expect run_command("{command} -", input: "{night_service()}\nride 25 from 0:00 until 6:00")
+      == refused(1, message)
+  })
+}
+
+test "such a period is good once the night buses have their own, or it begins later"
+    with scenarios {
+  input = "{night_service()}\nride 25 from 0:00 until 6:00\nride 25 from 24:00 until 26:00"
+  expected = """
+    Bus to Ferry
+    ============
+    Wait at most 10 minutes (ride 10, walk 3, safety margin 2).
+    From the 5:00 to the 5:30 bus, the ride takes 25 minutes.
+    From the 0:00 (next day) to the 1:30 (next day) bus, the ride takes 25
+    minutes.
+
+    * Take any bus from the 6:00 to the 23:30.
+
+    Last connection: the 1:00 (next day) bus, for the 1:50 (next day) ferry.
+    You wait 22 minutes, which is over the limit.
+    """
+
+  with_tool(() => {
+    expect run_command("cards -", input: input) == printed(expected)
+    expect run_command(
+      "cards -",
+      input: "{night_service()}\nride 25 from 5:00 until 6:00",
+    ).exit_code == 0
+  })
+}
+
 test "a reader that goes away ends the tool with 141" with scenarios {
   with_tool(() => {
     process = start_command("departures small")
