@@ -164,3 +164,50 @@ test "a route is refused just when a part of its day would be lost" (routes: [Da
     expect blamed_line(text) == played.lost_line.map(line => line + 1)
   }
 }
+
+// Each of 0:00, 0:30, 4:59 and 5:00 is here a day later too.
+const night_times: List<Int> = [0, 30, 299, 300, 1439, 1440, 1470, 1739, 1740, 2879]
+
+// What happens at one of those times. Any period that's open ends where another begins.
+type Change = nothing | begins | ends
+type NightTime { has_bus: Bool, change: Change }
+
+// Returns the periods that have a bus.
+fn night_periods(night: [NightTime], buses: [Int]) -> List<Period> {
+  var periods = List<Period>(), open: Int? = none
+  for at, time in night_times {
+    if night[at].change is :nothing { continue }
+    if open is some(from) { periods.push(Period { ride: 25, from, until: time }) }
+    open = if night[at].change is :begins { time } else { none }
+  }
+
+  periods.filter(period => buses.any(bus => period.from <= bus < period.until))
+}
+
+test "a period is refused just when it has the watch time of a night bus that's in none" (
+  nights: [[NightTime; 10]; 20],
+  is_reversed: Bool,
+) {
+  for night in nights {
+    var buses = List<Int>()
+    for at, time in night_times {
+      if night[at].has_bus { buses.push(time) }
+    }
+
+    first = buses.first() else continue
+    var periods = night_periods(night, buses)
+    if is_reversed { periods.reverse() }
+
+    left_out = buses.filter(
+      bus => 1440 <= bus < first + 1440
+        and not periods.any(period => period.from <= bus < period.until)
+    )
+    at_fault =
+      periods.find_where(period => left_out.any(bus => period.from <= bus - 1440 < period.until))
+
+    above = "route Ferry; first 0:00; route Bus; {helpers.one_by_one(buses)}; "
+      + "connect Bus -> Ferry; ride 10; walk 3; margin 2; "
+    text = above + periods.map(period => helpers.period_line(period)).join("; ")
+    expect blamed_line(text.replace("; ", "\n")) == at_fault.map(at => above.count("; ") + at + 1)
+  }
+}

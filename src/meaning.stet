@@ -18,6 +18,7 @@ spec fn Section.gives_transfer(self, transfer: Transfer, routes: Map<Text, Route
     and routes.get(from.trim()) == transfer.feeder
     and routes.get(to.trim()) == transfer.onward
     and @gives_periods(transfer.periods)
+    and are_clear_at_night(transfer.periods, transfer.feeder.schedule.departures)
     and (any line in @lines { line.keyword == "ride" and not line.is_about_a_period() })
     and @has("walk")
     and @has("margin")
@@ -46,6 +47,19 @@ spec fn Line.gives_period(self, period: Period) -> Bool {
     and clock.time_written(words[2]) == period.from
     and words[3] == "until"
     and clock.time_written(words[4]) == period.until
+}
+
+// No night departure keeps the plain ride while a period has the time that a watch shows for it.
+spec fn are_clear_at_night(periods: [Period], departures: [Time]) -> Bool {
+  every leaves in departures {
+    if 24 * 60 <= leaves < departures[0] + 24 * 60 and is_in_a_period(leaves - 24 * 60, periods) {
+      is_in_a_period(leaves, periods)
+    }
+  }
+}
+
+spec fn is_in_a_period(time: Int, periods: [Period]) -> Bool {
+  any period in periods { period.from <= time < period.until }
 }
 
 spec fn Section.has(self, keyword: Str) -> Bool {
