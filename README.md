@@ -92,6 +92,12 @@ Periods may touch. It's a mistake if one is written in any other form, if its `u
 its `from`, if it overlaps another, or if the first route has no departure in it, as when 0:30 was
 meant as 24:30.
 
+A departure of the first route is a *night* one if it's at 24:00 or later, and less than 24 hours after
+that route's first. Its *watch time* is 24 hours earlier. It's a mistake if a night departure is in no
+period while its watch time is in one, since the file can't say which ride was meant. So with a bus
+from 5:00 until 25:30, `ride 25 from 0:00 until 6:00` is refused. Add `ride 25 from 24:00 until 26:00`
+if the night buses are slow too, or begin the period at 5:00 if they aren't.
+
 `cards` and `expand` give each period a line below the waiting limit, unless none of its departures is
 in `--hours`. `cycles` ends each stretch's heading with its ride, unless the stretch is too late. A
 later bus can arrive before an earlier one, so the last connection's paragraph warns of each earlier

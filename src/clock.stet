@@ -1,6 +1,6 @@
 // Times of day and lengths of time, in whole minutes.
 
-const minutes_per_day = 24 * 60
+pub const minutes_per_day = 24 * 60
 
 // A day's service may run past midnight, so it can end as late as 47:59.
 pub const last_minute = 2 * minutes_per_day - 1
@@ -34,9 +34,12 @@ pub fn parse(text: Str) -> Time? {
   Time.of(hour * 60 + minute)
 }
 
+// A watch doesn't tell the days apart, so 24:30 is 0:30 on it.
+pub fn watch_time(time: Time) -> Time { time % minutes_per_day }
+
 // Shows a time as a passenger's watch would.
 pub fn show(time: Time) -> Text {
-  on_watch = "{time % minutes_per_day / 60}:{(time % 60).zero_pad(2)}"
+  on_watch = written(watch_time(time))
   if time < minutes_per_day { on_watch } else { "{on_watch} (next day)" }
 }
 

@@ -1,5 +1,5 @@
 // Works out a route's departures from its first departure and its intervals.
-import ./clock { Interval, Time }
+import ./clock { Interval, Time, minutes_per_day }
 
 // `vehicle` is what a card calls one departure, such as "bus" or "ferry".
 pub data Route { name: Text, vehicle: Text, schedule: Schedule }
@@ -143,6 +143,11 @@ fn runs_in(departures: [Time], spells: [Spell]) -> List<Run> {
   }
 
   runs
+}
+
+// Returns the departures after midnight that a watch would put before the day's first.
+pub fn Schedule.night_departures(self) -> List<Time> {
+  @departures.filter(time => minutes_per_day <= time < @departures[0] + minutes_per_day)
 }
 
 pub fn Run.spans(self, time: Time) -> Bool { @first <= time <= @last }

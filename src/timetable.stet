@@ -198,6 +198,8 @@ fn Section.periods(self, feeder: Route) -> List<Period> {
     @gives_periods(result) and are_sound(result, feeder.schedule.departures)
   }
 
+  claim if succeeds { are_clear_at_night(result, feeder.schedule.departures) }
+
   lines = @lines.filter(line => line.is_period())
   var found = List<Period>()
   for line in lines {
@@ -216,7 +218,27 @@ fn Section.periods(self, feeder: Route) -> List<Period> {
     found.push(period)
   }
 
+  // This waits for all the periods, since any of them may be the one that has a night departure.
+  refuse_unclear_nights(lines, found, feeder)
   found
+}
+
+// If a period has a night departure only by the watch, nothing says which ride was meant for it.
+fn refuse_unclear_nights(lines: [Line], periods: [Period], feeder: Route) {
+  proved require lines.size == periods.size
+
+  claim if succeeds { are_clear_at_night(periods, feeder.schedule.departures) }
+
+  left_out = feeder.schedule.night_departures()
+    .filter(leaves => not periods.any(period => period.spans(leaves)))
+  for at, period in periods {
+    if left_out.first_where(time => period.spans(clock.watch_time(time))) is some(leaves) {
+      fail lines[at].mistake(
+        "{feeder.name} leaves at {clock.show(leaves)}, which isn't in this period or any other "
+          + "(write times past midnight as 24:00 or later, or begin this period at its first departure)"
+      )
+    }
+  }
 }
 
 fn Section.allow_only(self, keywords: [Str]) {
