@@ -584,7 +584,52 @@ test "--hours works together with --to and --max-wait" with scenarios {
 test "hours in which nothing leaves aren't an error" with scenarios {
   with_tool(() => {
     result = run_command("{each("cards", "expand")} small -w 12 --from bus --hours 3:00-4:00")
-    expect result.exit_code == 0 and result.stdout.contains("\nNo bus meets that waiting limit.\n")
+    expect result.exit_code == 0 and result.stdout.contains("\nNo bus leaves in those hours.\n")
+  })
+}
+
+test "such hours get a hint if a night bus is in them by the watch" with scenarios {
+  input = bus_to_ferry(
+    "first 22:00; every 30 until 25:30",
+    "first 22:20; every 30 until 25:50",
+    "ride 10; walk 3; margin 2",
+  )
+  hinted = """
+    Bus to Ferry
+    ============
+    This card is for leaving at or after 0:00 and before 2:00.
+    Wait at most 10 minutes (ride 10, walk 3, safety margin 2).
+
+    No bus leaves in those hours. Write times past midnight as 24:00 or
+    later.
+
+    Last connection: the 1:30 (next day) bus, for the 1:50 (next day) ferry.
+    You wait 7 minutes.
+    """
+
+  plain = """
+    Bus to Ferry
+    ============
+    This card is for leaving at or after 1:31 and before 22:00.
+    Wait at most 10 minutes (ride 10, walk 3, safety margin 2).
+
+    No bus leaves in those hours.
+
+    Last connection: the 1:30 (next day) bus, for the 1:50 (next day) ferry.
+    You wait 7 minutes.
+    """
+
+  command = each("cards", "expand")
+  with_tool(() => {
+    expect run_command("{command} - --hours 0:00-2:00", input: input) == printed(hinted)
+    expect run_command("{command} - --hours 1:31-22:00", input: input) == printed(plain)
+  })
+}
+
+test "such hours name the route's own vehicle, and blame no limit" with scenarios {
+  with_tool(() => {
+    expect run_command("cards - -w 0 --hours 3:00-4:00", input: small.replace("bus", "tram")).stdout
+      .contains("\n\nNo tram leaves in those hours.\n\n")
   })
 }
 

@@ -136,7 +136,7 @@ test "the hours have a line above the terms, which wraps" {
     "(next day).",
     "Wait at most 10 minutes (ride 14, walk 4, safety margin 2).",
     "",
-    "No bus meets that waiting limit.",
+    "No bus leaves in those hours.",
   ]
 }
 
