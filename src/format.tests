@@ -1,6 +1,6 @@
 // Writes whole timetables in all the ways that README.md allows, and reads them back. The reader's
 // proofs say nothing of which files it accepts, or of the line that it blames.
-import ./helpers { DayPeriods, DayRoute }
+import ./helpers { DayPeriods, DayRoute, night_times }
 import ./timetable
 import ./transfer { Period }
 
@@ -165,10 +165,7 @@ test "a route is refused just when a part of its day would be lost" (routes: [Da
   }
 }
 
-// Each of 0:00, 0:30, 4:59 and 5:00 is here a day later too.
-const night_times: List<Int> = [0, 30, 299, 300, 1439, 1440, 1470, 1739, 1740, 2879]
-
-// What happens at one of those times. Any period that's open ends where another begins.
+// What happens at one of the night times. Any period that's open ends where another begins.
 type Change = nothing | begins | ends
 type NightTime { has_bus: Bool, change: Change }
 
@@ -189,11 +186,7 @@ test "a period is refused just when it has the watch time of a night bus that's 
   is_reversed: Bool,
 ) {
   for night in nights {
-    var buses = List<Int>()
-    for at, time in night_times {
-      if night[at].has_bus { buses.push(time) }
-    }
-
+    buses = helpers.night_buses(night.map(time => time.has_bus))
     first = buses.first() else continue
     var periods = night_periods(night, buses)
     if is_reversed { periods.reverse() }

@@ -234,6 +234,18 @@ pub fn one_by_one(departures: [Int]) -> Text {
   "first {departures.map(time => written(time)).join("; then ")}"
 }
 
+// Each of 0:00, 0:30, 4:59 and 5:00 is here a day later too.
+pub const night_times: List<Int> = [0, 30, 299, 300, 1439, 1440, 1470, 1739, 1740, 2879]
+
+pub fn night_buses(has_bus: [Bool]) -> List<Int> {
+  var buses = List<Int>()
+  for at, time in night_times {
+    if has_bus[at] { buses.push(time) }
+  }
+
+  buses
+}
+
 // The makings of a rule. Rules that are generated directly almost never fit a day.
 pub type Sketch { passed_over: Few, length: Few, marks: Marks }
 type Marks = List<Bool> where it.size <= 6

@@ -1,9 +1,9 @@
 // Reads printed cards as a passenger would, knowing only the text and when the buses leave. The
 // proofs stop at a card's rules, so this is what checks its words.
 import ./card { Card }
-import ./clock { Minutes }
+import ./clock { Hours, Minutes }
 import ./condense
-import ./helpers { Day, DayHours, HourlyDay, Sketch, bus_to_ferry, one_by_one }
+import ./helpers { Day, DayHours, HourlyDay, Sketch, bus_to_ferry, night_times, one_by_one }
 import ./reading { number_after, sentences, times_in }
 import ./transfer { Period }
 import ./wording
@@ -208,7 +208,12 @@ test "a card for some hours, followed or expanded, gives exactly the good buses 
     card = condense.card_for(day.transfer(), limit, hours)
     (page, listing) = (wording.card_text(card), wording.expanded_text(card))
     good = facts.good(limit).filter(bus => hours.from <= bus < hours.until)
-    expect follow(page, facts) == good
+    if facts.buses.any(bus => hours.from <= bus < hours.until) {
+      expect follow(page, facts) == good
+    } else {
+      expect paragraphs(page).1 == "No bus leaves in those hours."
+    }
+
     expect paragraphs(listing).1.lines()[1..].map(row => times_in(row)[0]) == good
 
     // The advice names no bus outside the hours, even to skip it. A wait's sentence names a ferry.
@@ -218,6 +223,29 @@ test "a card for some hours, followed or expanded, gives exactly the good buses 
 
     check_last_connection(page, facts, limit)
     check_last_connection(listing, facts, limit)
+  }
+}
+
+test "a page with nothing to take gives the true reason, for any hours" (has_bus: [Bool; 10]) {
+  buses = helpers.night_buses(has_bus)
+  first = buses.first() else return
+  night = buses.filter(bus => 1440 <= bus < first + 1440)
+  transfer = bus_to_ferry(one_by_one(buses), "first 0:00")  // Every bus is too late for it.
+  for at, from in night_times {
+    for until in night_times[at + 1..] {
+      reason = if buses.any(bus => from <= bus < until) {
+        "No bus meets that waiting limit"
+      } else if night.any(bus => from <= bus - 1440 < until) {
+        "No bus leaves in those hours. Write times past midnight as 24:00 or later"
+      } else {
+        "No bus leaves in those hours"
+      }
+
+      card = condense.card_for(transfer, 10, Hours { from, until })
+      for page in [wording.card_text(card), wording.expanded_text(card)] {
+        expect paragraphs(page).1.replace("\n", " ") == "{reason}."
+      }
+    }
   }
 }
 
