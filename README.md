@@ -36,6 +36,10 @@ at or after 7:00, and before 9:30. Each card says so above its waiting limit. Th
 as in a timetable, with a hyphen and no spaces, and the second has to be later, so a card that runs
 past midnight is `--hours 22:00-24:30`. The last connection and its warning are still the whole day's.
 
+Hours don't wrap, so `--hours 0:00-6:00` never covers the 24:30. If the first route has no departure in
+them, the card says "No bus leaves in those hours", whatever the limit. If they hold the watch time of a
+night departure (see below), it goes on to say how to write times past midnight.
+
 Where the first route is evenly spaced and its good departures repeat each hour, a card uses a rule if
 that's easier to remember than a list, however the onward route is spaced. A first route that's itself
 uneven, such as one at :00, :07, :15 and :22, may still give a list. So may one whose interval doesn't

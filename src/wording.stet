@@ -77,13 +77,21 @@ fn period_sentence(card: Card, period: Period) -> Text? {
 }
 
 fn nothing_to_take(card: Card) -> Text {
+  feeder = card.transfer.feeder
+  if not feeder.schedule.departures.any(time => clock.is_within(time, card.hours)) {
+    is_night_meant = feeder.schedule.night_departures()
+      .any(time => clock.is_within(clock.watch_time(time), card.hours))
+    hint = if is_night_meant { " Write times past midnight as 24:00 or later." } else { "" }
+    return "No {feeder.vehicle} leaves in those hours.{hint}"
+  }
+
   reason = if card.max_wait < card.transfer.margin {
     ", which is less than the safety margin"
   } else {
     ""
   }
 
-  "No {card.transfer.feeder.vehicle} meets that waiting limit{reason}."
+  "No {feeder.vehicle} meets that waiting limit{reason}."
 }
 
 fn last_connection(card: Card) -> Text {
