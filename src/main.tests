@@ -659,3 +659,33 @@ test "only cards and expand take --hours, and their help says so" with scenarios
     expect run_command("{each("cards", "expand")} --help").stdout.contains("--hours TIME-TIME")
   })
 }
+
+test "an option that's given twice exits with 2, and the message names it" with scenarios {
+  command = each("cards", "expand")
+  (options, name) = each(
+    ("--hours 7:00-9:30 --hours 16:00-18:00", "--hours"),
+    ("--hours=9:00-10:00 --to Ferry --hours 9:00-10:00", "--hours"),
+    ("--hours x --hours 16:00-18:00", "--hours"),
+    ("--max-wait 5 --max-wait 5", "--max-wait"),
+    ("--max-wait 5 -w 12", "--max-wait"),
+    ("-w5 --max-wait=12", "--max-wait"),
+    ("-w 5 -w 5", "--max-wait"),
+    ("--from Bus --from Bus", "--from"),
+    ("--to Tram --to Ferry", "--to"),
+  )
+
+  with_tool(() => {
+    result = run_command("{command} small {options}")
+    expect result.exit_code == 2 and result.stdout == ""
+    expect result.stderr.contains("{name} was given twice")
+  })
+}
+
+test "cycles refuses a repeated option too" with scenarios {
+  (name, route) = each(("--from", "Bus"), ("--to", "Ferry"))
+  with_tool(() => {
+    result = run_command("cycles small {name} {route} {name} {route}")
+    expect result.exit_code == 2 and result.stdout == ""
+    expect result.stderr.contains("{name} was given twice")
+  })
+}
