@@ -30,6 +30,7 @@ a passenger can remember. Build it with `stet release -o out/connections`.
 `--max-wait` sets the waiting limit for `cards` and `expand`, and is 10 minutes by default. A wait
 runs from the end of the walk to the onward departure, so it includes the safety margin. `--from` and
 `--to` choose connections by route, for all but `departures`. FILE may be `-`, for standard input.
+Giving an option twice is a bad command line, even with the same value.
 
 `--hours 7:00-9:30` makes `cards` and `expand` cover only the departures of the first route that leave
 at or after 7:00, and before 9:30. Each card says so above its waiting limit. The two times are written

@@ -116,7 +116,7 @@ fn has_bad_hours() -> Bool {
 }
 
 fn main() -> u8 {
-  command = cli.read<Command>("connections") catch e {
+  command = cli.read<Command>("connections", reject_repeats: true) catch e {
     // The shell splits `--hours 7:00 - 9:30`, and cli would blame FILE for the words left over.
     if e.reason is :too_many and has_bad_hours() {
       return cli.report(
