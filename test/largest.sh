@@ -63,3 +63,22 @@ for command in cards expand; do
   "$PROGRAM" $command periods --max-wait 20 --hours 12:00-36:00 > out
   expect_count "$(grep -c '^On the' out)" 1440 "periods in $command for some hours"
 done
+
+# The most night buses there can be, nearly all with a period of their own. The 47:59 has none, so
+# a period that holds 23:59 is refused.
+{
+  sed '3s/0:00/24:00/' full
+  for minute in $(seq 1441 2878); do
+    printf 'ride 1 from %d:%02d until %d:%02d\n' \
+      $((minute / 60)) $((minute % 60)) $(((minute + 1) / 60)) $(((minute + 1) % 60))
+  done
+} > night
+
+"$PROGRAM" cards night --hours 23:59-24:00 > out
+grep -qF 'No bus leaves in those hours. Write times past midnight' out
+
+echo 'ride 1 from 23:59 until 24:01' >> night
+code=0
+"$PROGRAM" cards night > out 2> err || code=$?
+expect_count $code 1 'exit code for an unclear night'
+grep -qF "night:$(($(wc -l < night))): Bus leaves at 23:59 (next day)" err
