@@ -114,16 +114,16 @@ one that doesn't work, whatever the limit:
 
 The proofs hold for every timetable, waiting limit and choice of hours, with each departure taking the
 ride in force when it leaves. They're about the answers that the program works out. **Printing those
-answers is only tested**: a card's words, which periods get a line, the last connection having its own
-paragraph, and what `expand`, `cycles` and `departures` show. So are reading the options, choosing
-which connections to show, and the exit codes.
+answers is only tested**: a card's words, which periods get a line, the reason that an empty card gives,
+the last connection having its own paragraph, and what `expand`, `cycles` and `departures` show. So are
+reading the options, choosing which connections to show, and the exit codes.
 
 | About | Proved | Only tested |
 |-|-|-|
-| Reading | In an accepted file, only blank lines and comments are skipped. Every other line gives its route or connection just the name, vehicle, time, minutes or period that it says, and there are no other routes, connections or periods. Each period has a departure and overlaps no other, which is checked on every file. Nothing goes to standard output from a file that's refused. | Splitting the lines into keywords and values, with none repeated or reordered. That a good file is accepted. That every kind of mistake is refused, such as an `until` that's earlier than the one above it, and that the refusal names the right line. |
+| Reading | In an accepted file, only blank lines and comments are skipped. Every other line gives its route or connection just the name, vehicle, time, minutes or period that it says, and there are no other routes, connections or periods. Each period has a departure, overlaps no other, and doesn't hold the watch time of a night departure that's in no period, which is checked on every file. Nothing goes to standard output from a file that's refused. | Splitting the lines into keywords and values, with none repeated or reordered. That a good file is accepted. That every kind of mistake is refused, such as an `until` that's earlier than the one above it, and that the refusal names the right line. |
 | Departures | A route's departures are exactly those that its `first`, `every` and `then` lines give. They're in order, and none falls before the service starts, in a break or after it ends. A part of the day that lasts as long as its interval has a departure, which is checked on every file. | |
 | Cards | A card recommends exactly the departures that meet the waiting limit and leave in its hours, if it has any. Expanding it gives each of them once, in order. Each trip leaves the whole walk and the safety margin, and catches the earliest onward departure that it safely can. | |
-| A card's rules | Rules don't overlap, and each begins and ends on a recommended departure. One that counts buses, as in "every third bus", covers only evenly spaced ones. No rule begins, ends or has an exception outside the hours. | That a rule's advice repeats no sooner than it says, and that each departure that it names comes round again. That `--hours` groups its departures as if there were no others. That cards come out short, which is tested only on examples. |
+| A card's rules | Rules don't overlap, and each begins and ends on a recommended departure. One that counts buses, as in "every third bus", covers only evenly spaced ones. No rule begins, ends or has an exception outside the hours. | That a rule's advice repeats no sooner than it says, and that each departure that it names comes round again. That `--hours` groups its departures as if there were no others. That a card is no harder to remember than an hourly rule, where one fits. Otherwise, that cards come out short is tested only on examples. |
 | The last connection | Every card has one whenever any departure of the day works, in its hours or not. It leaves the walk and the margin, it catches the earliest onward departure that it safely can, and no later one works. Each earlier departure either connects or is in the card's warning, and never both. None in the warning is recommended. | |
 | Cycles | Each departure is in one stretch of the day, with its true ride and wait, or else is truly too late. In a stretch that has a cycle, departures are evenly spaced, and two have the same wait just when they're a whole number of cycles apart. A cycle is found wherever each route has three evenly spaced departures around the trip. | That a stretch lasts for as long as both intervals and the ride do. |
 | Crashes | No command can crash, on any input, unless it runs out of memory. | Speed, on the fullest possible day, with and without periods and hours. |
@@ -131,6 +131,9 @@ which connections to show, and the exit codes.
 What's proved of a card's rules holds because each is checked as the card is made. One that fails the
 check is left out and its departures are listed one by one, so the card is longer but not wrong. A test
 checks that this doesn't happen on generated days.
+
+A rule's minutes past the hour are checked on every card too. That's proved to leave none to take at
+which all the rule's departures are bad, and none to avoid at which they're all good.
 
 The tests of printed pages read them back, and compare them with a minute-by-minute model of a
 generated day. One follows each card as a passenger would, both by counting buses and by the clock,
