@@ -34,7 +34,7 @@ None.
 - A `connect` may be given twice, or from a route to itself. Each gets its own card.
 - A `ride` line with more than one word after `ride` is read as a period, so a badly written one is
   refused at its own line, wherever the plain ride is.
-- If several periods have the watch time of a night departure that's in none, the highest in the file is
+- If several periods have the watch time of a night departure that's in none, the first in the file is
   refused. A connection's other period mistakes are reported before that one.
 - On a card, each period has its own line, in time order, even if its minutes are the same as the
   plain ride's or the next period's. The line names its first and last departures, or its only one,
