@@ -689,3 +689,174 @@ test "cycles refuses a repeated option too" with scenarios {
     expect result.stderr.contains("{name} was given twice")
   })
 }
+
+test "departures shows a change of interval between two departures, and a time past midnight"
+    with scenarios {
+  input = """
+    # Sunday
+    route Bus #12
+      first 7:00
+      every 60 until 7:30
+      every 10 until 8:30
+      then 24:10
+
+    route Ferry
+      first 9:00
+    """
+
+  expected = """
+    Bus #12
+    =======
+    7:00, 8:00, 8:10, 8:20, 8:30, 0:10 (next day)
+
+    Ferry
+    =====
+    9:00
+    """
+
+  with_tool(() => {
+    expect run_command("departures -", input: input) == printed(expected)
+  })
+}
+
+test "cycles gives the buses before, during and after the ferry's service" with scenarios {
+  input = bus_to_ferry(
+    "first 8:30; every 10 until 11:00",
+    "first 9:45; every 25 until 11:00",
+    "ride 14; walk 4; margin 3",
+  )
+  expected = """
+    Bus to Ferry
+    ============
+    8:30 to 8:50: outside the regular service
+      Waits: 57, 47, 37.
+    9:00 to 10:30: Bus every 10 minutes, Ferry every 25
+      The cycle is 50 minutes (5 departures). Waits: 27, 17, 7, 22, 12.
+    10:40 to 11:00: too late for Ferry
+    """
+
+  with_tool(() => {
+    expect run_command("cycles -", input: input) == printed(expected)
+  })
+}
+
+test "cards names the buses to avoid, if that's shorter" with scenarios {
+  input = bus_to_ferry(
+    "first 9:00; every 10 until 15:00",
+    "first 9:30; every 60 until 15:30",
+    "ride 14; walk 4; margin 2",
+  )
+  expected = """
+    Bus to Ferry
+    ============
+    Wait at most 45 minutes (ride 14, walk 4, safety margin 2).
+
+    * Take any bus from the 9:00 to the 15:00, but not the 9:20 or every
+      sixth bus after it.
+        This repeats every 60 minutes: avoid :20 past the hour.
+
+    Last connection: the 15:00 bus, for the 15:30 ferry. You wait 12
+    minutes.
+    """
+
+  with_tool(() => {
+    expect run_command("cards - -w 45", input: input) == printed(expected)
+  })
+}
+
+test "cards gives no minutes to avoid if the only bus at one of them is good" with scenarios {
+  input = bus_to_ferry(
+    "first 9:00; every 5 until 10:30",
+    "first 9:30; every 20 until 9:50; then 9:55; then 10:10; every 20 until 10:50",
+    "ride 14; walk 4; margin 2",
+  )
+  expected = """
+    Bus to Ferry
+    ============
+    Wait at most 12 minutes (ride 14, walk 4, safety margin 2).
+
+    * Take any bus from the 9:00 to the 10:30, but not the 9:15 or every
+      fourth bus after it.
+        This repeats every 20 minutes.
+        Exception: you can also take the 9:35.
+
+    Last connection: the 10:30 bus, for the 10:50 ferry. You wait 2 minutes.
+    """
+
+  with_tool(() => {
+    expect run_command("cards - -w 12", input: input) == printed(expected)
+  })
+}
+
+test "cards says why it recommends nothing, and calls a route with no vehicle a departure"
+    with scenarios {
+  input = """
+    route Bus
+      vehicle bus
+      first 23:50
+    route Ferry
+      first 24:40
+    connect Bus -> Ferry
+      ride 14
+      walk 4
+      margin 2
+    connect Ferry -> Bus
+      ride 20
+      walk 4
+      margin 1
+    """
+
+  expected = """
+    Bus to Ferry
+    ============
+    Wait at most 1 minute (ride 14, walk 4, safety margin 2).
+
+    No bus meets that waiting limit, which is less than the safety margin.
+
+    Last connection: the 23:50 bus, for the 0:40 (next day) departure. You
+    wait 32 minutes, which is over the limit.
+
+    Ferry to Bus
+    ============
+    Wait at most 1 minute (ride 20, walk 4, safety margin 1).
+
+    No departure meets that waiting limit.
+
+    Last connection: none. Every departure is too late for the last bus.
+    """
+
+  with_tool(() => {
+    expect run_command("cards - --max-wait 1", input: input) == printed(expected)
+  })
+}
+
+test "a part of the day that would lose its service is refused with its line" with scenarios {
+  input = bus_to_ferry(
+    "first 6:00; every 60 until 22:10; every 10 until 22:50",
+    "first 6:30; every 60 until 23:30",
+    "ride 14; walk 4; margin 2",
+  )
+  message = "-:5: nothing would leave from 22:10 to 22:50, because of the interval before it "
+    + "(end that part on its last departure, and begin this one with `then`)"
+  with_tool(() => {
+    expect run_command("cards -", input: input) == refused(1, message)
+  })
+}
+
+test "hours with unquoted spaces are blamed, whatever else is wrong with the values"
+    with scenarios {
+  message = "--hours must be an earlier and a later time from 0:00 to 47:59, with no spaces, "
+    + "as in 7:00-9:30 or 22:00-24:30 (see --help)"
+  with_tool(() => {
+    expect run_command("cards small {each("", "-w soon ")}--hours 7:00 - 9:30")
+      == refused(2, message)
+  })
+}
+
+test "a route that no connection leaves from exits with 2, and the message lists them"
+    with scenarios {
+  with_tool(() => {
+    expect run_command("expand small --from Tram")
+      == refused(2, "no such connection. small has: Bus to Ferry")
+  })
+}
