@@ -179,7 +179,7 @@ pub fn Card.expand(self) -> List<Trip> {
   // That holds if the ride takes as long as any period that they leave in says.
   claim every trip in result {
     every period in @transfer.periods {
-      if period.from <= trip.leaves < period.until {
+      if period.hours.from <= trip.leaves < period.hours.until {
         trip.leaves + period.ride + @transfer.walk + @transfer.margin <= trip.catches
       }
     }

@@ -46,6 +46,10 @@ pub fn show(time: Time) -> Text {
 // A part of the day, from the first time up to but not including the second.
 pub data Hours { from: Time, until: Time } where from < until
 
+pub fn Hours.has(self, time: Time) -> Bool { @from <= time < @until }
+
+pub fn Hours.overlaps(self, other: Hours) -> Bool { @from < other.until and other.from < @until }
+
 pub Hours is Shown {
   fn text(self) -> Text { "{written(@from)}-{written(@until)}" }
 }
@@ -64,10 +68,7 @@ pub Hours is FromText {
 }
 
 // With no hours, that's the whole day. No Hours could say so, since they'd leave out 47:59.
-pub fn is_within(time: Time, hours: Hours?) -> Bool {
-  part = hours else return true
-  part.from <= time < part.until
-}
+pub fn is_within(time: Time, hours: Hours?) -> Bool { hours?.has(time) else true }
 
 fn written(time: Time) -> Text { "{time / 60}:{(time % 60).zero_pad(2)}" }
 
@@ -83,6 +84,13 @@ test "anything but H:MM within two days is refused" {
 
 test "a time before midnight reads back as it's shown" {
   for time in 0..minutes_per_day { expect parse(show(time)) == time }
+}
+
+test "hours have their start but not their end, so two that touch don't overlap" {
+  hours = Hours { from: 10, until: 20 }
+  expect [9, 10, 19, 20].map(time => hours.has(time)) == [false, true, true, false]
+  expect [5, 6, 19, 20].map(from => hours.overlaps(Hours { from, until: from + 5 }))
+    == [false, true, true, false]
 }
 
 expect Hours.read("07:00-9:30") == Hours { from: 420, until: 570 }

@@ -188,7 +188,9 @@ fn check_grouping(transfer: Transfer, max_wait: Minutes, hours: Hours) {
   }
 
   schedule = Schedule(within.map(bus => Spell { first: bus }))
-  periods = transfer.periods.filter(period => within.any(bus => period.from <= bus < period.until))
+  periods = transfer.periods.filter(
+    period => within.any(bus => period.hours.from <= bus < period.hours.until)
+  )
   alone = card_for(
     Transfer(
       Route { ..transfer.feeder, schedule },

@@ -1,5 +1,6 @@
 // Writes whole timetables in all the ways that README.md allows, and reads them back. The reader's
 // proofs say nothing of which files it accepts, or of the line that it blames.
+import ./clock { Hours }
 import ./helpers { DayPeriods, DayRoute, night_times }
 import ./timetable
 import ./transfer { Period }
@@ -113,7 +114,7 @@ test "a timetable reads back as it was written" (file: File, ends_abruptly: Bool
     expect transfer.feeder == found.routes[file.name(link.from)]
     expect transfer.onward == found.routes[file.name(link.to)]
     expect (transfer.ride, transfer.walk, transfer.margin) == (link.ride, link.walk, link.margin)
-    expect transfer.periods.sorted_by(period => period.from) == file.periods_of(link)
+    expect transfer.periods.sorted_by(period => period.hours.from) == file.periods_of(link)
   }
 }
 
@@ -174,11 +175,14 @@ fn night_periods(night: [NightTime], buses: [Int]) -> List<Period> {
   var periods = List<Period>(), open: Int? = none
   for at, time in night_times {
     if night[at].change is :nothing { continue }
-    if open is some(from) { periods.push(Period { ride: 25, from, until: time }) }
+    if open is some(from) {
+      periods.push(Period { ride: 25, hours: Hours { from, until: time } })
+    }
+
     open = if night[at].change is :begins { time } else { none }
   }
 
-  periods.filter(period => buses.any(bus => period.from <= bus < period.until))
+  periods.filter(period => buses.any(bus => period.hours.from <= bus < period.hours.until))
 }
 
 test "a period is refused just when it has the watch time of a night bus that's in none" (
@@ -193,10 +197,11 @@ test "a period is refused just when it has the watch time of a night bus that's 
 
     left_out = buses.filter(
       bus => 1440 <= bus < first + 1440
-        and not periods.any(period => period.from <= bus < period.until)
+        and not periods.any(period => period.hours.from <= bus < period.hours.until)
     )
-    at_fault =
-      periods.find_where(period => left_out.any(bus => period.from <= bus - 1440 < period.until))
+    at_fault = periods.find_where(
+      period => left_out.any(bus => period.hours.from <= bus - 1440 < period.hours.until)
+    )
 
     above = "route Ferry; first 0:00; route Bus; {helpers.one_by_one(buses)}; "
       + "connect Bus -> Ferry; ride 10; walk 3; margin 2; "

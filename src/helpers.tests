@@ -143,14 +143,14 @@ pub fn periods_among(buses: [Int], sketches: [DayPeriod]) -> List<Period> {
     if first > 0 { free_from = max(free_from, buses[first - 1] + 1) }
     from = max(buses[first] - sketch.before, free_from)
     free_from = min(buses[next - 1] + 1 + sketch.after, buses.get(next) else 2879)
-    periods.push(Period { ride: sketch.ride, from, until: free_from })
+    periods.push(Period { ride: sketch.ride, hours: Hours { from, until: free_from } })
   }
 
   periods
 }
 
 pub fn period_line(period: Period) -> Text {
-  "ride {period.ride} from {written(period.from)} until {written(period.until)}"
+  "ride {period.ride} from {written(period.hours.from)} until {written(period.hours.until)}"
 }
 
 pub fn Day.buses(self) -> List<Int> { @bus.play(@opening.time).departures }
@@ -175,7 +175,7 @@ pub fn Day.periods(self) -> List<Period> { periods_among(@buses(), @period_sketc
 pub fn Day.rides(self) -> List<Int> {
   var rides = List.filled(48 * 60, Int(@ride))
   for period in @periods() {
-    for minute in period.from..period.until { rides[minute] = period.ride }
+    for minute in period.hours.from..period.hours.until { rides[minute] = period.ride }
   }
 
   rides

@@ -44,9 +44,9 @@ spec fn Line.gives_period(self, period: Period) -> Bool {
   words.size == 5
     and words[0].parse_digits(10) == period.ride
     and words[1] == "from"
-    and clock.time_written(words[2]) == period.from
+    and clock.time_written(words[2]) == period.hours.from
     and words[3] == "until"
-    and clock.time_written(words[4]) == period.until
+    and clock.time_written(words[4]) == period.hours.until
 }
 
 // No night departure keeps the plain ride while a period has the time that a watch shows for it.
@@ -59,7 +59,7 @@ spec fn are_clear_at_night(periods: [Period], departures: [Time]) -> Bool {
 }
 
 spec fn is_in_a_period(time: Int, periods: [Period]) -> Bool {
-  any period in periods { period.from <= time < period.until }
+  any period in periods { period.hours.from <= time < period.hours.until }
 }
 
 spec fn Section.has(self, keyword: Str) -> Bool {

@@ -171,7 +171,7 @@ test "below its terms, a page gives each period's buses and ride, in time order"
     said = sentences(paragraphs(page).0)[1..]
     expect said.size == day.periods().size
     for at, period in day.periods() {
-      within = day.buses().filter(bus => period.from <= bus < period.until)
+      within = day.buses().filter(bus => period.hours.from <= bus < period.hours.until)
       ends = within.first_items(1) + within[1..].last_items(1)
       expect times_in(said[at]) == ends
       expect said[at].starts_with(if within.size == 1 { "On the" } else { "From the" })
@@ -258,7 +258,9 @@ test "a page for some hours states them, and keeps the lines of periods with a b
   all_day = sentences(paragraphs(wording.card_text(condense.card_for(day.transfer(), 10))).0)
   var kept = List<Text>()
   for at, period in day.periods() {
-    if buses.any(bus => period.from <= bus < period.until) { kept.push(all_day[at + 1]) }
+    if buses.any(bus => period.hours.from <= bus < period.hours.until) {
+      kept.push(all_day[at + 1])
+    }
   }
 
   card = condense.card_for(day.transfer(), 10, hours)
@@ -300,15 +302,23 @@ test "a card reads back, however the ferries are spaced in each hour" (day: Hour
 // Generated days seldom have a rule that runs past a bus which misses the last ferry.
 test "a slow period at the end of the day reads back, wherever it falls" {
   (from, length, ride, limit) = (each(0..12), each(1, 10, 25), each(0, 30, 50), each(6, 14, 40))
-  period = Period { ride, from: 1350 + 10 * from, until: 1350 + 10 * from + length }
+  period = Period {
+    ride,
+    hours: Hours { from: 1350 + 10 * from, until: 1350 + 10 * from + length },
+  }
+
   transfer = bus_to_ferry(
     "first 20:00; every 10 until 25:00",
     "first 20:30; every 20 until 24:30",
     periods: helpers.period_line(period),
   )
 
-  rides =
-    List.filled_by(48 * 60, minute => if period.from <= minute < period.until { ride } else { 14 })
+  rides = List.filled_by(48 * 60, minute => if period.hours.from <= minute < period.hours.until {
+    ride
+  } else {
+    14
+  })
+
   buses = transfer.feeder.schedule.departures.map(time => Int(time))
   ferries = transfer.onward.schedule.departures.map(time => Int(time))
   facts = Facts {

@@ -2,7 +2,7 @@
 part meaning
 
 import unicode
-import ./clock { Interval, Minutes, Time }
+import ./clock { Hours, Interval, Minutes, Time }
 import ./schedule { Part, Route, Schedule, Spell }
 import ./transfer { Period, Transfer, are_sound }
 
@@ -204,12 +204,11 @@ fn Section.periods(self, feeder: Route) -> List<Period> {
   var found = List<Period>()
   for line in lines {
     period = line.period()
-    if found.find_where(other => other.from < period.until and period.from < other.until)
-        is some(above) {
+    if found.find_where(other => other.hours.overlaps(period.hours)) is some(above) {
       fail line.mistake("this period overlaps the one on line {lines[above].number}")
     }
 
-    if not feeder.schedule.departures.any(leaves => period.spans(leaves)) {
+    if not feeder.schedule.departures.any(leaves => period.hours.has(leaves)) {
       fail line.mistake(
         "{feeder.name} has no departure in this period (past midnight, 0:30 is 24:30)"
       )
@@ -230,9 +229,9 @@ fn refuse_unclear_nights(lines: [Line], periods: [Period], feeder: Route) {
   claim if succeeds { are_clear_at_night(periods, feeder.schedule.departures) }
 
   left_out = feeder.schedule.night_departures()
-    .filter(leaves => not periods.any(period => period.spans(leaves)))
+    .filter(leaves => not periods.any(period => period.hours.has(leaves)))
   for at, period in periods {
-    if left_out.first_where(time => period.spans(clock.watch_time(time))) is some(leaves) {
+    if left_out.first_where(time => period.hours.has(clock.watch_time(time))) is some(leaves) {
       fail lines[at].mistake(
         "{feeder.name} leaves at {clock.show(leaves)}, which isn't in this period or any other "
           + "(write times past midnight as 24:00 or later, or begin this period at its first departure)"
@@ -327,7 +326,7 @@ fn Line.period(self) -> Period {
 
   ride = @minutes(minutes)
   from = @time(start)
-  Period { ride, from, until: @time_after(from, end) }
+  Period { ride, hours: Hours { from, until: @time_after(from, end) } }
 }
 
 fn Line.minutes(self, word: Str) -> Minutes {

@@ -121,9 +121,9 @@ test "periods may touch, and come in any order" {
   [only] = parse(with_periods(lines)).transfers else panic("expected one connection")
   expect only.ride == 14
   expect only.periods == [
-    Period { ride: 22, from: 370, until: 371 },
-    Period { ride: 0, from: 371, until: 2879 },
-    Period { ride: 14, from: 0, until: 370 },
+    Period { ride: 22, hours: Hours { from: 370, until: 371 } },
+    Period { ride: 0, hours: Hours { from: 371, until: 2879 } },
+    Period { ride: 14, hours: Hours { from: 0, until: 370 } },
   ]
 }
 

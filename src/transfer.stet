@@ -1,11 +1,9 @@
 // Works out which onward departure a passenger catches, and how long they wait for it.
-import ./clock { Minutes, Time }
+import ./clock { Hours, Minutes, Time }
 import ./schedule { Route }
 
-// Feeder departures that leave at or after `from`, and before `until`, take this ride.
-pub data Period { ride: Minutes, from: Time, until: Time }
-
-pub fn Period.spans(self, leaves: Time) -> Bool { @from <= leaves < @until }
+// Feeder departures that leave in these hours take this ride.
+pub data Period { ride: Minutes, hours: Hours }
 
 // A passenger rides the feeder, walks to the onward route's stop, and has to be there at least
 // `margin` minutes early.
@@ -22,11 +20,12 @@ pub type Transfer {
 // Each period has a departure, and no two overlap. They may be in any order.
 pub spec fn are_sound(periods: [Period], departures: [Time]) -> Bool {
   (every period in periods {
-    any leaves in departures { period.from <= leaves < period.until }
+    any leaves in departures { period.hours.from <= leaves < period.hours.until }
   })
     and every j in 0..periods.size {
       every i in 0..j {
-        periods[i].until <= periods[j].from or periods[j].until <= periods[i].from
+        periods[i].hours.until <= periods[j].hours.from
+          or periods[j].hours.until <= periods[i].hours.from
       }
     }
 }
@@ -51,7 +50,7 @@ pub fn Transfer.title(self) -> Text { "{@feeder.name} to {@onward.name}" }
 
 // The terms in which the rules are claimed. The code doesn't use them.
 pub spec fn Transfer.ride_in_force(self, leaves: Int) -> Int {
-  @periods.first_where(period => period.from <= leaves < period.until)?.ride else @ride
+  @periods.first_where(period => period.hours.from <= leaves < period.hours.until)?.ride else @ride
 }
 
 pub spec fn Transfer.time_to_spare(self, leaves: Int, catches: Int) -> Int {
@@ -116,12 +115,13 @@ pub spec fn Transfer.warns_of(self, missed: [Time], last: Trip?) -> Bool {
 pub fn Transfer.ride_at(self, leaves: Time) -> Minutes {
   claim result == @ride_in_force(leaves)
   claim every period in @periods {
-    if period.from <= leaves < period.until { result == period.ride }
+    if period.hours.from <= leaves < period.hours.until { result == period.ride }
   }
 
-  claim result == @ride or any period in @periods { period.from <= leaves < period.until }
+  claim result == @ride
+    or any period in @periods { period.hours.from <= leaves < period.hours.until }
 
-  @periods.first_where(period => period.spans(leaves))?.ride else @ride
+  @periods.first_where(period => period.hours.has(leaves))?.ride else @ride
 }
 
 fn Transfer.at_stop(self, leaves: Time) -> Int { leaves + @ride_at(leaves) + @walk }

@@ -48,7 +48,7 @@ fn page(card: Card, body: Str) -> Text {
   var opening = layout.heading(transfer.title())
   if card.hours is some(hours) { opening += layout.paragraph(hours_sentence(hours)) }
   opening += layout.paragraph(terms)
-  for period in transfer.periods.sorted_by(period => period.from) {
+  for period in transfer.periods.sorted_by(period => period.hours.from) {
     if period_sentence(card, period) is some(sentence) { opening += layout.paragraph(sentence) }
   }
 
@@ -66,7 +66,7 @@ fn period_sentence(card: Card, period: Period) -> Text? {
   proved require card.transfer.periods.has(period)
 
   transfer = card.transfer
-  within = transfer.feeder.schedule.departures.filter(time => period.spans(time))
+  within = transfer.feeder.schedule.departures.filter(time => period.hours.has(time))
   if not within.any(time => clock.is_within(time, card.hours)) { return none }
   which = match within {
     [first, .., last] => "From the {clock.show(first)} to the {clock.show(last)}"
