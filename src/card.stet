@@ -1,7 +1,8 @@
 // A card is a few repeating rules, the exceptions to them, and the last connection of the day.
 // Feeder departures are named by their position in the day, since that's how a passenger counts.
-import ./clock { Hours, Minutes, Time }
-import ./transfer { Transfer, Trip }
+import ./clock { Time }
+import ./request { Request }
+import ./transfer { Trip }
 
 // From `first` to `last`, take the departures that `pattern` marks, starting it again at its end.
 pub data Rule { first: Size, last: Size, pattern: List<Bool> } where pattern.size > 0
@@ -36,41 +37,27 @@ pub fn Rule.named(self) -> List<Size> {
   positions
 }
 
-// The term in which a card's hours are claimed. The code doesn't use it.
-spec fn is_in_hours(leaves: Int, hours: Hours?) -> Bool {
-  not (hours is some(part) and (leaves < part.from or leaves >= part.until))
-}
-
 // What a rule's words rely on. It begins and ends within the hours, on good departures that it
 // covers, and outlasts its first cycle. If it counts departures, they're evenly spaced, so that
 // it's true by the clock too.
-pub spec fn Rule.can_be_told(self, transfer: Transfer, max_wait: Minutes, hours: Hours?) -> Bool {
-  departures = transfer.feeder.schedule.departures
+pub spec fn Rule.can_be_told(self, request: Request) -> Bool {
+  departures = request.transfer.feeder.schedule.departures
   @first + @pattern.size <= @last < departures.size
     and @pattern[0]
     and @covers(@last)
-    and transfer.meets_limit(departures[@first], max_wait)
-    and transfer.meets_limit(departures[@last], max_wait)
-    and is_in_hours(departures[@first], hours)
-    and is_in_hours(departures[@last], hours)
+    and request.is_met_by(departures[@first])
+    and request.is_met_by(departures[@last])
     and (@pattern.size == 1 or every at in @first..@last {
       departures[at + 1] - departures[at] == departures[@first + 1] - departures[@first]
     })
 }
 
-// Whether a card for these hours should recommend the departure.
-pub fn should_take(transfer: Transfer, leaves: Time, max_wait: Minutes, hours: Hours?) -> Bool {
-  claim result == (is_in_hours(leaves, hours) and transfer.meets_limit(leaves, max_wait))
+fn Rule.fits(self, request: Request) -> Bool {
+  claim result == @can_be_told(request)
 
-  clock.is_within(leaves, hours) and transfer.is_good(leaves, max_wait)
-}
-
-fn Rule.fits(self, transfer: Transfer, max_wait: Minutes, hours: Hours?) -> Bool {
-  claim result == @can_be_told(transfer, max_wait, hours)
-
-  departures = transfer.feeder.schedule.departures
+  departures = request.transfer.feeder.schedule.departures
   if not (@first + @pattern.size <= @last < departures.size) { return false }
-  [@first, @last].all(at => @covers(at) and should_take(transfer, departures[at], max_wait, hours))
+  [@first, @last].all(at => @covers(at) and request.should_take(departures[at]))
     and (@pattern.size == 1 or is_evenly_spaced(departures[@first..@last + 1]))
 }
 
@@ -83,10 +70,8 @@ fn is_evenly_spaced(times: [Time]) -> Bool {
 }
 
 pub type Card {
-  pub readonly transfer: Transfer,
-  pub readonly max_wait: Minutes,
-  // These limit the advice, but not the last connection or the departures that are named as missed.
-  pub readonly hours: Hours?,
+  // Its hours limit the advice, but not the last connection or the departures named as missed.
+  pub readonly request: Request,
   pub readonly rules: List<Rule>,
   // Departures for which the rules are wrong: good ones that they miss, or bad ones that they
   // cover.
@@ -95,26 +80,25 @@ pub type Card {
   pub readonly missed: List<Time>,
 }
   // Following the card gives exactly the departures in its hours that meet the waiting limit.
-  claim every at, leaves in @transfer.feeder.schedule.departures {
-    recommends(@rules, @exceptions, at)
-      == (is_in_hours(leaves, @hours) and @transfer.meets_limit(leaves, @max_wait))
+  claim every at, leaves in @request.transfer.feeder.schedule.departures {
+    recommends(@rules, @exceptions, at) == @request.is_met_by(leaves)
   }
 
   // Each rule can be put into words, and no two are about the same departure.
-  claim every rule in @rules { rule.can_be_told(@transfer, @max_wait, @hours) }
+  claim every rule in @rules { rule.can_be_told(@request) }
   claim every i in 1..@rules.size { @rules[i - 1].last < @rules[i].first }
 
-  claim every at in @exceptions { at < @transfer.feeder.schedule.departures.size }
+  claim every at in @exceptions { at < @request.transfer.feeder.schedule.departures.size }
   claim every at in @exceptions {
-    is_in_hours(@transfer.feeder.schedule.departures[at], @hours)
+    @request.is_in_hours(@request.transfer.feeder.schedule.departures[at])
   }
   claim every i in 1..@exceptions.size { @exceptions[i - 1] < @exceptions[i] }
 
   // Every card has the last connection that works, whatever its rules, its limit and its hours.
-  claim @transfer.ends_with(@last)
+  claim @request.transfer.ends_with(@last)
 
   // Any departure before that either connects or is named as missed, and never both.
-  claim @transfer.warns_of(@missed, @last)
+  claim @request.transfer.warns_of(@missed, @last)
 
 fn recommends(rules: [Rule], exceptions: [Size], at: Size) -> Bool {
   rules.any(rule => rule.covers(at)) != exceptions.has(at)
@@ -122,50 +106,37 @@ fn recommends(rules: [Rule], exceptions: [Size], at: Size) -> Bool {
 
 // Any rules will do. One that can't be told, or that overlaps an earlier one, is left out, and the
 // exceptions make up for whatever the rest get wrong. Poor rules only make a card longer.
-pub fn Card.new(
-  transfer: Transfer,
-  max_wait: Minutes,
-  proposed: [Rule],
-  hours: Hours? = none,
-) -> Card {
-  claim result.transfer == transfer and result.max_wait == max_wait and result.hours == hours
-  claim result.last == transfer.last_trip()
+pub fn Card.new(take request: Request, proposed: [Rule]) -> Card {
+  claim result.request == request
+  claim result.last == request.transfer.last_trip()
 
-  rules = rules_that_fit(transfer, max_wait, hours, proposed)
-  departures = transfer.feeder.schedule.departures
+  rules = rules_that_fit(request, proposed)
+  departures = request.transfer.feeder.schedule.departures
   var exceptions = List<Size>()
   for at, leaves in departures {
     invariant every exception in exceptions { exception < at }
 
     // The card is already right about each earlier departure.
     invariant every done in 0..at {
-      recommends(rules, exceptions, done)
-        == (is_in_hours(departures[done], hours)
-          and transfer.meets_limit(departures[done], max_wait))
+      recommends(rules, exceptions, done) == request.is_met_by(departures[done])
     }
 
-    if rules.any(rule => rule.covers(at)) != should_take(transfer, leaves, max_wait, hours) {
-      exceptions.push(at)
-    }
+    if rules.any(rule => rule.covers(at)) != request.should_take(leaves) { exceptions.push(at) }
   }
 
-  last = transfer.last_trip()
-  Card { transfer, max_wait, hours, rules, exceptions, last, missed: transfer.missed_before(last) }
+  last = request.transfer.last_trip()
+  missed = request.transfer.missed_before(last)
+  Card { request, rules, exceptions, last, missed }
 }
 
-fn rules_that_fit(
-  transfer: Transfer,
-  max_wait: Minutes,
-  hours: Hours?,
-  proposed: [Rule],
-) -> List<Rule> {
-  claim every rule in result { rule.can_be_told(transfer, max_wait, hours) }
+fn rules_that_fit(request: Request, proposed: [Rule]) -> List<Rule> {
+  claim every rule in result { rule.can_be_told(request) }
   claim every i in 1..result.size { result[i - 1].last < result[i].first }
 
   var rules = List<Rule>()
   for rule in proposed {
     overlaps = rules.last() is some(earlier) and rule.first <= earlier.last
-    if not overlaps and rule.fits(transfer, max_wait, hours) { rules.push(rule) }
+    if not overlaps and rule.fits(request) { rules.push(rule) }
   }
 
   rules
@@ -174,19 +145,22 @@ fn rules_that_fit(
 // Follows the card's rules and exceptions, and returns each trip that they recommend.
 pub fn Card.expand(self) -> List<Trip> {
   // Nobody is sent on a trip that they could miss, or that keeps them waiting too long.
-  claim every trip in result { @transfer.offers(trip) and trip.wait <= @max_wait }
+  claim every trip in result {
+    @request.transfer.offers(trip) and trip.wait <= @request.max_wait
+  }
 
   // That holds if the ride takes as long as any period that they leave in says.
   claim every trip in result {
-    every period in @transfer.periods {
+    every period in @request.transfer.periods {
       if period.hours.from <= trip.leaves < period.hours.until {
-        trip.leaves + period.ride + @transfer.walk + @transfer.margin <= trip.catches
+        trip.leaves + period.ride + @request.transfer.walk + @request.transfer.margin
+          <= trip.catches
       }
     }
   }
 
   // Nobody is told to leave before the card's hours, or once they're over.
-  claim if @hours is some(part) {
+  claim if @request.hours is some(part) {
     every trip in result { part.from <= trip.leaves < part.until }
   }
 
@@ -197,8 +171,8 @@ pub fn Card.expand(self) -> List<Trip> {
   claim every i in 1..result.size { result[i - 1].leaves < result[i].leaves }
 
   // No good departure in the hours is left out.
-  claim every leaves in @transfer.feeder.schedule.departures {
-    if is_in_hours(leaves, @hours) and @transfer.meets_limit(leaves, @max_wait) {
+  claim every leaves in @request.transfer.feeder.schedule.departures {
+    if @request.is_met_by(leaves) {
       any trip in result { trip.leaves == leaves }
     }
   }
@@ -206,12 +180,14 @@ pub fn Card.expand(self) -> List<Trip> {
   claim never panics
 
   var trips = List<Trip>()
-  departures = @transfer.feeder.schedule.departures
+  departures = @request.transfer.feeder.schedule.departures
   for at, leaves in departures {
     invariant every trip in trips { at > 0 and trip.leaves <= departures[at - 1] }
 
     if recommends(@rules, @exceptions, at) {
-      trips.push(@transfer.trip(leaves) else panic("a card only recommends workable departures"))
+      trips.push(
+        @request.transfer.trip(leaves) else panic("a card only recommends workable departures")
+      )
     }
   }
 

@@ -1,13 +1,15 @@
+import ./clock { Hours, Minutes }
 import ./helpers { Day, DayHours, Sketch, bus_to_ferry }
 
 // The waits go 12, 2, 22, and the ferry that the 1:10 would catch doesn't run.
-fn with_a_gap() -> Transfer {
-  bus_to_ferry("first 0:00; every 10 until 2:00", "first 0:30; then 1:00; then 2:00")
+fn with_a_gap(max_wait: Minutes, hours: Hours? = none) -> Request {
+  transfer = bus_to_ferry("first 0:00; every 10 until 2:00", "first 0:30; then 1:00; then 2:00")
+  Request(transfer, max_wait, hours)
 }
 
 test "the exceptions are the departures that the rules get wrong" {
   every_third = Rule { first: 4, last: 10, pattern: [true, false, false] }
-  card = Card(with_a_gap(), 5, [every_third])
+  card = Card(with_a_gap(5), [every_third])
   expect card.exceptions == [1, 7]
   expect card.expand().map(trip => trip.leaves) == [10, 40, 100]
 }
@@ -24,13 +26,13 @@ test "a rule that couldn't be put into words is left out" {
     Rule { first: 4, last: 1, pattern: [true] },
   )
 
-  card = Card(with_a_gap(), 5, [rule])
+  card = Card(with_a_gap(5), [rule])
   expect card.rules.is_empty() and card.exceptions == [1, 4, 10]
 }
 
 test "a rule that overlaps an earlier one is left out" {
   earlier = Rule { first: 1, last: 4, pattern: [true, false, false] }
-  expect Card(with_a_gap(), 5, [earlier, Rule { ..earlier, first: 4, last: 10 }]).rules == [earlier]
+  expect Card(with_a_gap(5), [earlier, Rule { ..earlier, first: 4, last: 10 }]).rules == [earlier]
 }
 
 test "only \"any bus\" is kept across a change in the bus's frequency" {
@@ -39,17 +41,17 @@ test "only \"any bus\" is kept across a change in the bus's frequency" {
     "first 0:20; every 10 until 2:00",
   )
   any_bus = Rule { first: 0, last: 4, pattern: [true] }
-  expect Card(transfer, 5, [any_bus]).rules == [any_bus]
-  expect Card(transfer, 5, [Rule { ..any_bus, pattern: [true, false] }]).rules.is_empty()
+  expect Card(Request(transfer, 5), [any_bus]).rules == [any_bus]
+  expect Card(Request(transfer, 5), [Rule { ..any_bus, pattern: [true, false] }]).rules.is_empty()
 }
 
 test "a wait of exactly the limit is recommended" {
-  expect Card(with_a_gap(), 12, []).exceptions == [0, 1, 3, 4, 9, 10]
-  expect Card(with_a_gap(), 11, []).exceptions == [1, 4, 10]
+  expect Card(with_a_gap(12), []).exceptions == [0, 1, 3, 4, 9, 10]
+  expect Card(with_a_gap(11), []).exceptions == [1, 4, 10]
 }
 
 test "a limit below the margin recommends nothing, but keeps the last connection" {
-  card = Card(with_a_gap(), 1, [])
+  card = Card(with_a_gap(1), [])
   expect card.expand().is_empty()
   expect card.last == Trip { leaves: 100, catches: 120, wait: 2 }
 }
@@ -61,28 +63,28 @@ test "whatever the rules, a card expands to the model's trips in order" (
   sketches: List<Sketch>,
 ) {
   rules = day.sketched_rules(max_wait, sketches) + wild
-  trips = Card(day.transfer(), max_wait, rules).expand()
+  trips = Card(Request(day.transfer(), max_wait), rules).expand()
   expect trips.map(trip => (Int(trip.leaves), Int(trip.wait)))
     == day.waits().filter_map((bus, wait) => if wait <= max_wait { (bus, wait) } else { none })
 }
 
 test "hours take in a departure at their start, and not one at their end" {
-  expect Card(with_a_gap(), 5, [], Hours { from: 10, until: 100 }).exceptions == [1, 4]
-  expect Card(with_a_gap(), 5, [], Hours { from: 11, until: 101 }).exceptions == [4, 10]
+  expect Card(with_a_gap(5, Hours { from: 10, until: 100 }), []).exceptions == [1, 4]
+  expect Card(with_a_gap(5, Hours { from: 11, until: 101 }), []).exceptions == [4, 10]
 }
 
 test "a rule that begins or ends outside the hours is left out" {
   every_third = Rule { first: 1, last: 10, pattern: [true, false, false] }
-  expect Card(with_a_gap(), 5, [every_third], Hours { from: 10, until: 101 }).rules == [every_third]
+  expect Card(with_a_gap(5, Hours { from: 10, until: 101 }), [every_third]).rules == [every_third]
 
   hours = each(Hours { from: 11, until: 101 }, Hours { from: 10, until: 100 })
-  expect Card(with_a_gap(), 5, [every_third], hours).rules.is_empty()
+  expect Card(with_a_gap(5, hours), [every_third]).rules.is_empty()
 }
 
 test "only a card with no hours has a departure at 47:59" {
   transfer = bus_to_ferry("first 47:59", "first 47:59", ride: 0, walk: 0, margin: 0)
-  expect Card(transfer, 5, []).exceptions == [0]
-  expect Card(transfer, 5, [], Hours { from: 0, until: 2879 }).exceptions.is_empty()
+  expect Card(Request(transfer, 5), []).exceptions == [0]
+  expect Card(Request(transfer, 5, Hours { from: 0, until: 2879 }), []).exceptions.is_empty()
 }
 
 test "whatever the rules, a card with hours expands to the model's trips in those hours" (
@@ -92,7 +94,8 @@ test "whatever the rules, a card with hours expands to the model's trips in thos
   sketches: List<Sketch>,
 ) {
   hours = day.hours(sketch)
-  trips = Card(day.transfer(), max_wait, day.sketched_rules(max_wait, sketches), hours).expand()
+  trips =
+    Card(Request(day.transfer(), max_wait, hours), day.sketched_rules(max_wait, sketches)).expand()
   expect trips.map(trip => (Int(trip.leaves), Int(trip.wait)))
     == day.waits().filter_map((bus, wait) => {
       if wait <= max_wait and hours.from <= bus < hours.until { (bus, wait) } else { none }

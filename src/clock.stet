@@ -67,9 +67,6 @@ pub Hours is FromText {
   }
 }
 
-// With no hours, that's the whole day. No Hours could say so, since they'd leave out 47:59.
-pub fn is_within(time: Time, hours: Hours?) -> Bool { hours?.has(time) else true }
-
 fn written(time: Time) -> Text { "{time / 60}:{(time % 60).zero_pad(2)}" }
 
 expect parse("09:10") == 550

@@ -1,9 +1,9 @@
 // Chooses the rules that leave a passenger the least to remember. A poor choice here can make a
 // card longer, but not wrong, since `Card.new` adds whatever exceptions the rules need.
 import ./card { Card, Rule }
-import ./clock { Hours, Interval, Minutes, Time }
+import ./clock { Interval, Time }
 import ./cycle
-import ./transfer { Transfer }
+import ./request { Request }
 
 // How hard each thing is to remember. With these, three departures in a pattern make a rule, and
 // two don't. A departure to skip weighs most, since forgetting it means a long wait.
@@ -14,23 +14,24 @@ const skip_effort = 3
 // The easiest advice from some departure to the end of the hours, and the rule that starts there.
 type Plan { effort: Int = 0, rule: Rule? = none }
 
-pub fn card_for(transfer: Transfer, max_wait: Minutes, hours: Hours? = none) -> Card {
-  claim result.transfer == transfer and result.max_wait == max_wait and result.hours == hours
-  claim result.last == transfer.last_trip()
+pub fn card_for(take request: Request) -> Card {
+  claim result.request == request
+  claim result.last == request.transfer.last_trip()
 
-  Card(transfer, max_wait, easiest_rules(transfer, max_wait, hours), hours)
+  rules = easiest_rules(request)
+  Card(request, rules)
 }
 
 // Plans backward from the end of the hours, so that each plan can build on the later ones.
-fn easiest_rules(transfer: Transfer, max_wait: Minutes, hours: Hours?) -> List<Rule> {
+fn easiest_rules(request: Request) -> List<Rule> {
   // Departures after the hours are cut off, so that they can't shape a pattern. Those before the
   // hours only keep the others in their positions, since a rule looks ahead from a good departure.
-  all = transfer.feeder.schedule.departures
-  latest = all.find_last_where(leaves => clock.is_within(leaves, hours)) else return []
+  all = request.transfer.feeder.schedule.departures
+  latest = all.find_last_where(leaves => request.asks_about(leaves)) else return []
   departures = all[..latest + 1]
-  good = departures.map(leaves => card.should_take(transfer, leaves, max_wait, hours))
+  good = departures.map(leaves => request.should_take(leaves))
   feeder_gaps = gaps(departures)
-  onward_gaps = Set.of(gaps(transfer.onward.schedule.departures))
+  onward_gaps = Set.of(gaps(request.transfer.onward.schedule.departures))
   strides_by_gap = Map.of(Set.of(feeder_gaps).keys(), gap => (gap, strides(gap, onward_gaps)))
 
   var plans = List.filled(good.size + 1, Plan {})

@@ -1,9 +1,11 @@
+import ./clock { Hours, Minutes }
 import ./helpers { Day, DayHours, HourlyDay, bus_to_ferry, one_by_one }
 import ./schedule { Route, Schedule, Spell }
+import ./transfer { Transfer }
 
 // Shows each rule as its first and last positions and its pattern, and then the exceptions.
 fn outline(bus: Str, ferry: Str, max_wait: Minutes) -> Text {
-  made = card_for(bus_to_ferry(bus, ferry), max_wait)
+  made = card_for(Request(bus_to_ferry(bus, ferry), max_wait))
   rules = made.rules.map(rule => {
     marks = rule.pattern.map(is_taken => if is_taken { "x" } else { "." })
     "{rule.first}-{rule.last} {marks.join("")}, "
@@ -62,7 +64,7 @@ test "a pattern that's a shorter one over again is told as the shorter one" {
     margin: 5,
   )
 
-  expect card_for(transfer, 15).rules
+  expect card_for(Request(transfer, 15)).rules
     == [Rule { first: 0, last: 18, pattern: [true, false, false] }]
 }
 
@@ -76,7 +78,7 @@ test "a rule doesn't name a bus only to take back its one repeat" {
     margin: 3,
   )
 
-  made = card_for(transfer, 15)
+  made = card_for(Request(transfer, 15))
   (good_bus, bad_bus) = (14, 23)
   expect not (made.exceptions.has(bad_bus) and made.rules.any(rule => rule.named().has(good_bus)))
 }
@@ -85,7 +87,7 @@ test "rules are in order, start and end on good departures, and never add to the
   day: Day,
   max_wait: u8,
 ) {
-  made = card_for(day.transfer(), max_wait % 45)
+  made = card_for(Request(day.transfer(), max_wait % 45))
   buses = day.buses()
   good = made.expand().map(trip => Int(trip.leaves))
   var free_from = 0
@@ -102,8 +104,8 @@ test "the card keeps each rule that's chosen, and what a rule names comes round 
   day: Day,
   max_wait: u8,
 ) {
-  rules = easiest_rules(day.transfer(), max_wait % 45, none)
-  expect card_for(day.transfer(), max_wait % 45).rules == rules
+  rules = easiest_rules(Request(day.transfer(), max_wait % 45))
+  expect card_for(Request(day.transfer(), max_wait % 45)).rules == rules
   expect rules.all(rule => rule.named().all(at => at + rule.pattern.size <= rule.last))
 }
 
@@ -140,7 +142,7 @@ test "a card is no harder to remember than one hourly rule for its evenly spaced
     if named.any(bus => bus + 60 > last) { continue }  // It doesn't come round again.
 
     others = buses.count(bus => waits[bus] <= limit) - good.size
-    expect effort_of_card(card_for(transfer, limit))
+    expect effort_of_card(card_for(Request(transfer, limit)))
       <= effort_of_rule(taken.size, avoided.size) + time_effort * others
   }
 }
@@ -162,7 +164,7 @@ fn check_cycles(made: Card) {
 }
 
 test "each rule has the cycle that it states" (day: Day, max_wait: u8) {
-  check_cycles(card_for(day.transfer(), max_wait % 45))
+  check_cycles(card_for(Request(day.transfer(), max_wait % 45)))
 }
 
 // Intervals that drift against each other give patterns that nearly repeat, and the ferry's later
@@ -174,12 +176,12 @@ test "each rule has the cycle that it states, where the routes drift" {
     "first 6:21; every {ferry_gap} until 10:30; every {later_gap} until 13:00",
   )
 
-  for max_wait in 2..ferry_gap { check_cycles(card_for(transfer, max_wait)) }
+  for max_wait in 2..ferry_gap { check_cycles(card_for(Request(transfer, max_wait))) }
 }
 
 // Compares a card for some hours with a whole day's card for a bus that only runs in them.
 fn check_grouping(transfer: Transfer, max_wait: Minutes, hours: Hours) {
-  made = card_for(transfer, max_wait, hours)
+  made = card_for(Request(transfer, max_wait, hours))
   buses = transfer.feeder.schedule.departures
   within = buses.filter(bus => hours.from <= bus < hours.until)
   if within.is_empty() {
@@ -191,17 +193,10 @@ fn check_grouping(transfer: Transfer, max_wait: Minutes, hours: Hours) {
   periods = transfer.periods.filter(
     period => within.any(bus => period.hours.from <= bus < period.hours.until)
   )
-  alone = card_for(
-    Transfer(
-      Route { ..transfer.feeder, schedule },
-      transfer.onward,
-      transfer.ride,
-      periods,
-      transfer.walk,
-      transfer.margin,
-    ),
-    max_wait,
-  )
+  feeder = Route { ..transfer.feeder, schedule }
+  shortened =
+    Transfer(feeder, transfer.onward, transfer.ride, periods, transfer.walk, transfer.margin)
+  alone = card_for(Request(shortened, max_wait))
 
   earlier = buses.count(bus => bus < hours.from)
   expect made.exceptions == alone.exceptions.map(at => at + earlier)

@@ -9,6 +9,7 @@ import ./card { Card }
 import ./clock { Hours, Minutes }
 import ./condense
 import ./reports
+import ./request { Request }
 import ./timetable { Timetable }
 import ./transfer { Transfer }
 import ./wording
@@ -81,7 +82,7 @@ fn is_wanted(name: Str, wanted: Text?) -> Bool {
 
 fn read_cards(file: cli.FileOrDash, options: CardOptions) -> List<Card> {
   read_transfers(file, Choice { from: options.from, to: options.to })
-    .map(transfer => condense.card_for(transfer, options.max_wait, options.hours))
+    .map(transfer => condense.card_for(Request(transfer, options.max_wait, options.hours)))
 }
 
 fn run(command: Command) {

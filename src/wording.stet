@@ -27,7 +27,7 @@ pub fn expanded_text(card: Card) -> Text {
   trips = card.expand()
   if trips.is_empty() { return page(card, "") }
 
-  transfer = card.transfer
+  transfer = card.request.transfer
   var rows: List<List<Text>> = [
     [transfer.feeder.name, "Get off", "End of walk", transfer.onward.name, "Wait"],
   ]
@@ -42,11 +42,11 @@ pub fn expanded_text(card: Card) -> Text {
 
 // The last connection always has a paragraph of its own, even if the advice covers it.
 fn page(card: Card, body: Str) -> Text {
-  transfer = card.transfer
-  terms = "Wait at most {card.max_wait.with_noun("minute")} "
+  transfer = card.request.transfer
+  terms = "Wait at most {card.request.max_wait.with_noun("minute")} "
     + "(ride {transfer.ride}, walk {transfer.walk}, safety margin {transfer.margin})."
   var opening = layout.heading(transfer.title())
-  if card.hours is some(hours) { opening += layout.paragraph(hours_sentence(hours)) }
+  if card.request.hours is some(hours) { opening += layout.paragraph(hours_sentence(hours)) }
   opening += layout.paragraph(terms)
   for period in transfer.periods.sorted_by(period => period.hours.from) {
     if period_sentence(card, period) is some(sentence) { opening += layout.paragraph(sentence) }
@@ -63,11 +63,11 @@ fn hours_sentence(hours: Hours) -> Text {
 
 // Describes the whole period, unless none of its departures is in the card's hours.
 fn period_sentence(card: Card, period: Period) -> Text? {
-  proved require card.transfer.periods.has(period)
+  proved require card.request.transfer.periods.has(period)
 
-  transfer = card.transfer
+  transfer = card.request.transfer
   within = transfer.feeder.schedule.departures.filter(time => period.hours.has(time))
-  if not within.any(time => clock.is_within(time, card.hours)) { return none }
+  if not within.any(time => card.request.asks_about(time)) { return none }
   which = match within {
     [first, .., last] => "From the {clock.show(first)} to the {clock.show(last)}"
     else => "On the {clock.show(within[0])}"
@@ -77,15 +77,15 @@ fn period_sentence(card: Card, period: Period) -> Text? {
 }
 
 fn nothing_to_take(card: Card) -> Text {
-  feeder = card.transfer.feeder
-  if not feeder.schedule.departures.any(time => clock.is_within(time, card.hours)) {
+  feeder = card.request.transfer.feeder
+  if not feeder.schedule.departures.any(time => card.request.asks_about(time)) {
     is_night_meant = feeder.schedule.night_departures()
-      .any(time => clock.is_within(clock.watch_time(time), card.hours))
+      .any(time => card.request.asks_about(clock.watch_time(time)))
     hint = if is_night_meant { " Write times past midnight as 24:00 or later." } else { "" }
     return "No {feeder.vehicle} leaves in those hours.{hint}"
   }
 
-  reason = if card.max_wait < card.transfer.margin {
+  reason = if card.request.max_wait < card.request.transfer.margin {
     ", which is less than the safety margin"
   } else {
     ""
@@ -95,11 +95,11 @@ fn nothing_to_take(card: Card) -> Text {
 }
 
 fn last_connection(card: Card) -> Text {
-  feeder = card.transfer.feeder.vehicle
-  onward = card.transfer.onward.vehicle
+  feeder = card.request.transfer.feeder.vehicle
+  onward = card.request.transfer.onward.vehicle
   trip =
     card.last else return "Last connection: none. Every {feeder} is too late for the last {onward}."
-  warning = if trip.wait > card.max_wait { ", which is over the limit" } else { "" }
+  warning = if trip.wait > card.request.max_wait { ", which is over the limit" } else { "" }
   "Last connection: the {clock.show(trip.leaves)} {feeder}, for the {clock.show(trip.catches)} {onward}. "
     + "You wait {trip.wait.with_noun("minute")}{warning}.{missed_warning(card)}"
 }
@@ -109,7 +109,7 @@ fn missed_warning(card: Card) -> Text {
   if card.missed.is_empty() { return "" }
   times = card.missed.map(time => "the {clock.show(time)}")
   verbs = if times.size == 1 { "leaves earlier but misses" } else { "leave earlier but miss" }
-  " The {listed(times, "and").trim_prefix("the ")} {verbs} the last {card.transfer.onward.vehicle}."
+  " The {listed(times, "and").trim_prefix("the ")} {verbs} the last {card.request.transfer.onward.vehicle}."
 }
 
 // Exceptions go below the rule that they fall within. Those between two rules share a sentence.
@@ -131,7 +131,7 @@ fn advice_in_order(card: Card) -> List<Advice> {
 fn rule_sentence(card: Card, rule: Rule) -> Text {
   proved require card.rules.has(rule)
 
-  vehicle = card.transfer.feeder.vehicle
+  vehicle = card.request.transfer.feeder.vehicle
   any_between = "Take any {vehicle} from {name(card, rule.first)} to {name(card, rule.last)}"
   if rule.pattern.size == 1 { return "{any_between}." }
 
@@ -159,11 +159,12 @@ fn rule_notes(card: Card, rule: Rule) -> List<Text> {
 }
 
 fn skip_note(card: Card, at: Size) -> Text {
-  proved require at < card.transfer.feeder.schedule.departures.size
+  proved require at < card.request.transfer.feeder.schedule.departures.size
 
   skip = "Exception: don't take {name(card, at)}."
-  onward = card.transfer.onward.vehicle
-  trip = card.transfer.trip(leaves(card, at)) else return "{skip} It misses the last {onward}."
+  onward = card.request.transfer.onward.vehicle
+  trip =
+    card.request.transfer.trip(leaves(card, at)) else return "{skip} It misses the last {onward}."
   "{skip} You'd wait {trip.wait.with_noun("minute")} for the {clock.show(trip.catches)} {onward}."
 }
 
@@ -191,9 +192,9 @@ fn hour_marks(card: Card, rule: Rule) -> List<Int> {
 
   // Nobody is told to leave at a minute that's always bad, or to avoid one that's always good.
   claim every minute in result {
-    any time in card.transfer.feeder.schedule.departures[rule.first..rule.last + 1] {
+    any time in card.request.transfer.feeder.schedule.departures[rule.first..rule.last + 1] {
       time % 60 == minute
-        and card.transfer.meets_limit(time, card.max_wait) != rule.is_told_by_gaps()
+        and card.request.transfer.meets_limit(time, card.request.max_wait) != rule.is_told_by_gaps()
     }
   }
 
@@ -211,26 +212,28 @@ fn hour_marks(card: Card, rule: Rule) -> List<Int> {
 fn is_ever_right(card: Card, rule: Rule, minute: Int) -> Bool {
   proved require card.rules.has(rule)
 
-  card.transfer.feeder.schedule.departures[rule.first..rule.last + 1].any(
+  card.request.transfer.feeder.schedule.departures[rule.first..rule.last + 1].any(
     time => time % 60 == minute
-      and card.transfer.is_good(time, card.max_wait) != rule.is_told_by_gaps()
+      and card.request.transfer.is_good(time, card.request.max_wait) != rule.is_told_by_gaps()
   )
 }
 
 fn leaves(card: Card, at: Size) -> Time {
-  proved require at < card.transfer.feeder.schedule.departures.size
+  proved require at < card.request.transfer.feeder.schedule.departures.size
 
-  card.transfer.feeder.schedule.departures[at]
+  card.request.transfer.feeder.schedule.departures[at]
 }
 
 fn name(card: Card, at: Size) -> Text {
-  proved require at < card.transfer.feeder.schedule.departures.size
+  proved require at < card.request.transfer.feeder.schedule.departures.size
 
   "the {clock.show(leaves(card, at))}"
 }
 
 fn names(card: Card, positions: [Size]) -> List<Text> {
-  proved require every at in positions { at < card.transfer.feeder.schedule.departures.size }
+  proved require every at in positions {
+    at < card.request.transfer.feeder.schedule.departures.size
+  }
 
   positions.map(at => name(card, at))
 }

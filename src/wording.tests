@@ -1,10 +1,11 @@
 import ./condense
 import ./helpers { bus_to_ferry }
+import ./request { Request }
 
 // Returns the card without its line breaks.
 fn said(bus: Str, ferry: Str, max_wait: clock.Minutes, periods: Str = "") -> Text {
   transfer = bus_to_ferry(bus, ferry, periods: periods)
-  card_text(condense.card_for(transfer, max_wait)).words().list().join(" ")
+  card_text(condense.card_for(Request(transfer, max_wait))).words().list().join(" ")
 }
 
 const every_ten = "first 9:00; every 10 until 15:00"
@@ -68,7 +69,7 @@ test "a rule runs on through a change of ride, and skips a bus that misses the l
 test "an expansion gives each bus its own ride" {
   transfer =
     bus_to_ferry("first 9:00; then 9:10", half_hourly, periods: "ride 23 from 9:00 until 9:10")
-  expect expanded_text(condense.card_for(transfer, 5))
+  expect expanded_text(condense.card_for(Request(transfer, 5)))
     .contains("9:00     9:23         9:27   9:30     3\n9:10     9:24         9:28   9:30     2\n")
 }
 
@@ -104,7 +105,7 @@ test "each period has its own line, which wraps, even if the ride doesn't change
     periods: "ride 14 from 24:00 until 30:00; ride 14 from 0:00 until 24:00",
   )
 
-  expect card_text(condense.card_for(transfer, 10)).lines()[3..7] == [
+  expect card_text(condense.card_for(Request(transfer, 10))).lines()[3..7] == [
     "On the 23:30 bus, the ride takes 14 minutes.",
     "From the 0:00 (next day) to the 1:00 (next day) bus, the ride takes 14",
     "minutes.",
@@ -129,8 +130,11 @@ test "a slow bus after the last connection isn't named as missing it" {
 }
 
 test "the hours have a line above the terms, which wraps" {
-  card =
-    condense.card_for(bus_to_ferry(every_ten, half_hourly), 10, Hours { from: 1440, until: 1530 })
+  card = condense.card_for(Request(bus_to_ferry(every_ten, half_hourly), 10, Hours {
+    from: 1440,
+    until: 1530,
+  }))
+
   expect each(card_text(card), expanded_text(card)).lines()[2..7] == [
     "This card is for leaving at or after 0:00 (next day) and before 1:30",
     "(next day).",
@@ -150,7 +154,7 @@ test "a period's line goes by its departures, and not by its own times" {
     ("10:21-11:00", false),
   )
 
-  expect card_text(condense.card_for(transfer, 10, Hours.read(hours))).lines()[4]
+  expect card_text(condense.card_for(Request(transfer, 10, Hours.read(hours)))).lines()[4]
     == if has_line {
       "From the 10:00 to the 10:20 bus, the ride takes 20 minutes."
     } else {
@@ -161,7 +165,7 @@ test "a period's line goes by its departures, and not by its own times" {
 test "the last connection and its warning are the whole day's, whatever the hours" {
   transfer = bus_to_ferry(every_ten, "first 10:00", periods: "ride 45 from 9:20 until 9:21")
   hours = Hours.read(each("0:00-1:00", "9:00-9:10", "9:30-9:50", "12:00-13:00"))
-  expect card_text(condense.card_for(transfer, 10, hours)).ends_with(
+  expect card_text(condense.card_for(Request(transfer, 10, hours))).ends_with(
     "\n\nLast connection: the 9:40 bus, for the 10:00 ferry. You wait 2 minutes.\n"
       + "The 9:20 leaves earlier but misses the last ferry.\n"
   )
