@@ -24,8 +24,7 @@ type Command =
 data CardOptions {
   max_wait: Minutes = 10,  // the longest wait to recommend, counting the safety margin
   hours: Hours?,           // only departures in this part of the day, such as 7:00-9:30
-  from: Text?,             // only connections from this route
-  to: Text?,               // only connections to this route
+  choice: Choice,
 }
 
 data Choice {
@@ -36,10 +35,7 @@ data Choice {
 Command is cli.Cli
 
 CardOptions is cli.Cli {
-  max_wait as "-w --max-wait MINUTES",
-  hours as "--hours TIME-TIME",
-  from as "--from ROUTE",
-  to as "--to ROUTE"
+  max_wait as "-w --max-wait MINUTES", hours as "--hours TIME-TIME"
 }
 
 Choice is cli.Cli { from as "--from ROUTE", to as "--to ROUTE" }
@@ -81,7 +77,7 @@ fn is_wanted(name: Str, wanted: Text?) -> Bool {
 }
 
 fn read_cards(file: cli.FileOrDash, options: CardOptions) -> List<Card> {
-  read_transfers(file, Choice { from: options.from, to: options.to })
+  read_transfers(file, options.choice)
     .map(transfer => condense.card_for(Request(transfer, options.max_wait, options.hours)))
 }
 
