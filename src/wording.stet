@@ -2,6 +2,7 @@
 import unicode
 import ./card { Card, Rule }
 import ./clock { Hours, Interval, Time }
+import ./english { all_of, one_of, ordinal }
 import ./layout
 import ./transfer { Period, Transfer }
 
@@ -109,7 +110,7 @@ fn missed_warning(card: Card) -> Text {
   if card.missed.is_empty() { return "" }
   times = card.missed.map(time => "the {clock.show(time)}")
   verbs = if times.size == 1 { "leaves earlier but misses" } else { "leave earlier but miss" }
-  " The {listed(times, "and").trim_prefix("the ")} {verbs} the last {card.request.transfer.onward.vehicle}."
+  " The {all_of(times).trim_prefix("the ")} {verbs} the last {card.request.transfer.onward.vehicle}."
 }
 
 // Exceptions go below the rule that they fall within. Those between two rules share a sentence.
@@ -236,34 +237,4 @@ fn names(card: Card, positions: [Size]) -> List<Text> {
   }
 
   positions.map(at => name(card, at))
-}
-
-fn one_of(choices: [Text]) -> Text {
-  proved require choices.size > 0
-
-  listed(choices, "or")
-}
-
-fn listed(items: [Text], conjunction: Str) -> Text {
-  proved require items.size > 0
-
-  last = items.size - 1
-  if last == 0 { items[0] } else { "{items[..last].join(", ")} {conjunction} {items[last]}" }
-}
-
-const small_ordinals: List<Text> = [
-  "first", "second", "third", "fourth", "fifth", "sixth", "seventh", "eighth", "ninth", "tenth",
-]
-
-fn ordinal(number: Size) -> Text {
-  if small_ordinals.get(number - 1) is some(word) { return word }
-  suffix = match (number / 10 % 10, number % 10) {
-    (1, _) => "th"
-    (_, 1) => "st"
-    (_, 2) => "nd"
-    (_, 3) => "rd"
-    else => "th"
-  }
-
-  "{number}{suffix}"
 }

@@ -93,11 +93,6 @@ test "a card says so if there's no connection at all" {
   )
 }
 
-test "ordinals" {
-  expect [2, 10, 11, 12, 13, 21, 22, 23, 30, 111].map(number => ordinal(number)).join(" ")
-    == "second tenth 11th 12th 13th 21st 22nd 23rd 30th 111th"
-}
-
 test "each period has its own line, which wraps, even if the ride doesn't change" {
   transfer = bus_to_ferry(
     "first 23:30; every 30 until 25:00",
