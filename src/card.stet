@@ -1,8 +1,11 @@
 // A card is a few repeating rules, the exceptions to them, and the last connection of the day.
 // Feeder departures are named by their position in the day, since that's how a passenger counts.
-import ./clock { Time }
+import ./clock { Interval, Time }
 import ./request { Request }
 import ./transfer { Trip }
+
+// More times past the hour than this are no help to the memory.
+const max_hour_marks = 4
 
 // From `first` to `last`, take the departures that `pattern` marks, starting it again at its end.
 pub data Rule { first: Size, last: Size, pattern: List<Bool> } where pattern.size > 0
@@ -55,7 +58,7 @@ pub spec fn Rule.can_be_told(self, request: Request) -> Bool {
 fn Rule.fits(self, request: Request) -> Bool {
   claim result == @can_be_told(request)
 
-  departures = request.transfer.feeder.schedule.departures
+  departures = request.departures()
   if not (@first + @pattern.size <= @last < departures.size) { return false }
   [@first, @last].all(at => @covers(at) and request.should_take(departures[at]))
     and (@pattern.size == 1 or is_evenly_spaced(departures[@first..@last + 1]))
@@ -111,7 +114,7 @@ pub fn Card.new(take request: Request, proposed: [Rule]) -> Card {
   claim result.last == request.transfer.last_trip()
 
   rules = rules_that_fit(request, proposed)
-  departures = request.transfer.feeder.schedule.departures
+  departures = request.departures()
   var exceptions = List<Size>()
   for at, leaves in departures {
     invariant every exception in exceptions { exception < at }
@@ -180,7 +183,7 @@ pub fn Card.expand(self) -> List<Trip> {
   claim never panics
 
   var trips = List<Trip>()
-  departures = @request.transfer.feeder.schedule.departures
+  departures = @request.departures()
   for at, leaves in departures {
     invariant every trip in trips { at > 0 and trip.leaves <= departures[at - 1] }
 
@@ -192,4 +195,50 @@ pub fn Card.expand(self) -> List<Trip> {
   }
 
   trips
+}
+
+// Returns when the departure at this position leaves.
+pub fn Card.leaves(self, at: Size) -> Time {
+  proved require at < @request.departures().size
+
+  @request.departures()[at]
+}
+
+// Returns the minutes after which the rule's pattern starts again.
+pub fn Card.cycle_minutes(self, rule: Rule) -> Interval {
+  proved require @rules.has(rule)
+
+  @leaves(rule.first + rule.pattern.size) - @leaves(rule.first)
+}
+
+// Returns the minutes past the hour to leave at, or else to avoid, if they'd help a passenger.
+pub fn Card.hour_marks(self, rule: Rule) -> List<Int> {
+  proved require @rules.has(rule)
+
+  // Nobody is told to leave at a minute that's always bad, or to avoid one that's always good.
+  claim every minute in result {
+    any time in @request.transfer.feeder.schedule.departures[rule.first..rule.last + 1] {
+      time % 60 == minute
+        and @request.transfer.meets_limit(time, @request.max_wait) != rule.is_told_by_gaps()
+    }
+  }
+
+  cycle = @cycle_minutes(rule)
+  named = rule.named()
+  span = @leaves(rule.last) - @leaves(rule.first)
+  if 60 % cycle != 0 or named.size * (60 / cycle) > max_hour_marks or span < 60 { return [] }
+
+  marks =
+    named.flat_map(at => List.filled_by(60 / cycle, turn => (@leaves(at) + turn * cycle) % 60))
+  if marks.all(minute => @is_ever_right(rule, minute)) { marks.sorted() } else { [] }
+}
+
+// A rule may only nearly repeat, so each of its departures at some minute can be an exception.
+fn Card.is_ever_right(self, rule: Rule, minute: Int) -> Bool {
+  proved require @rules.has(rule)
+
+  @request.departures()[rule.first..rule.last + 1].any(
+    time => time % 60 == minute
+      and @request.transfer.is_good(time, @request.max_wait) != rule.is_told_by_gaps()
+  )
 }

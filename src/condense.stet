@@ -26,7 +26,7 @@ pub fn card_for(take request: Request) -> Card {
 fn easiest_rules(request: Request) -> List<Rule> {
   // Departures after the hours are cut off, so that they can't shape a pattern. Those before the
   // hours only keep the others in their positions, since a rule looks ahead from a good departure.
-  all = request.transfer.feeder.schedule.departures
+  all = request.departures()
   latest = all.find_last_where(leaves => request.asks_about(leaves)) else return []
   departures = all[..latest + 1]
   good = departures.map(leaves => request.should_take(leaves))

@@ -19,6 +19,9 @@ pub spec fn Request.is_met_by(self, leaves: Int) -> Bool {
   @is_in_hours(leaves) and @transfer.meets_limit(leaves, @max_wait)
 }
 
+// Returns all the feeder's departures, in the hours or not.
+pub fn Request.departures(self) -> [Time] { @transfer.feeder.schedule.departures }
+
 // Whether the passenger wants to hear about leaving at this time.
 pub fn Request.asks_about(self, leaves: Time) -> Bool { @hours?.has(leaves) else true }
 

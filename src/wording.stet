@@ -1,13 +1,10 @@
 // Puts a card into a passenger's words.
 import unicode
 import ./card { Card, Rule }
-import ./clock { Hours, Interval, Time }
+import ./clock { Hours, Time }
 import ./english { all_of, one_of, ordinal }
 import ./layout
 import ./transfer { Period, Transfer }
-
-// More times past the hour than this are no help to the memory.
-const max_hour_marks = 4
 
 // A sentence of advice, the notes below it, and the position of the first departure that it's
 // about.
@@ -67,7 +64,7 @@ fn period_sentence(card: Card, period: Period) -> Text? {
   proved require card.request.transfer.periods.has(period)
 
   transfer = card.request.transfer
-  within = transfer.feeder.schedule.departures.filter(time => period.hours.has(time))
+  within = card.request.departures().filter(time => period.hours.has(time))
   if not within.any(time => card.request.asks_about(time)) { return none }
   which = match within {
     [first, .., last] => "From the {clock.show(first)} to the {clock.show(last)}"
@@ -79,7 +76,7 @@ fn period_sentence(card: Card, period: Period) -> Text? {
 
 fn nothing_to_take(card: Card) -> Text {
   feeder = card.request.transfer.feeder
-  if not feeder.schedule.departures.any(time => card.request.asks_about(time)) {
+  if not card.request.departures().any(time => card.request.asks_about(time)) {
     is_night_meant = feeder.schedule.night_departures()
       .any(time => card.request.asks_about(clock.watch_time(time)))
     hint = if is_night_meant { " Write times past midnight as 24:00 or later." } else { "" }
@@ -160,12 +157,12 @@ fn rule_notes(card: Card, rule: Rule) -> List<Text> {
 }
 
 fn skip_note(card: Card, at: Size) -> Text {
-  proved require at < card.request.transfer.feeder.schedule.departures.size
+  proved require at < card.request.departures().size
 
   skip = "Exception: don't take {name(card, at)}."
   onward = card.request.transfer.onward.vehicle
   trip =
-    card.request.transfer.trip(leaves(card, at)) else return "{skip} It misses the last {onward}."
+    card.request.transfer.trip(card.leaves(at)) else return "{skip} It misses the last {onward}."
   "{skip} You'd wait {trip.wait.with_noun("minute")} for the {clock.show(trip.catches)} {onward}."
 }
 
@@ -173,68 +170,22 @@ fn skip_note(card: Card, at: Size) -> Text {
 fn by_the_clock(card: Card, rule: Rule) -> Text {
   proved require card.rules.has(rule)
 
-  repeats = "This repeats every {cycle_minutes(card, rule).with_noun("minute")}"
-  marks = hour_marks(card, rule).map(minute => ":{minute.zero_pad(2)}")
+  repeats = "This repeats every {card.cycle_minutes(rule).with_noun("minute")}"
+  marks = card.hour_marks(rule).map(minute => ":{minute.zero_pad(2)}")
   if marks.is_empty() { return "{repeats}." }
 
   verb = if rule.is_told_by_gaps() { "avoid" } else { "leave at" }
   "{repeats}: {verb} {one_of(marks)} past the hour."
 }
 
-fn cycle_minutes(card: Card, rule: Rule) -> Interval {
-  proved require card.rules.has(rule)
-
-  leaves(card, rule.first + rule.pattern.size) - leaves(card, rule.first)
-}
-
-// Returns the minutes past the hour to leave at, or else to avoid, if they'd help a passenger.
-fn hour_marks(card: Card, rule: Rule) -> List<Int> {
-  proved require card.rules.has(rule)
-
-  // Nobody is told to leave at a minute that's always bad, or to avoid one that's always good.
-  claim every minute in result {
-    any time in card.request.transfer.feeder.schedule.departures[rule.first..rule.last + 1] {
-      time % 60 == minute
-        and card.request.transfer.meets_limit(time, card.request.max_wait) != rule.is_told_by_gaps()
-    }
-  }
-
-  cycle = cycle_minutes(card, rule)
-  named = rule.named()
-  span = leaves(card, rule.last) - leaves(card, rule.first)
-  if 60 % cycle != 0 or named.size * (60 / cycle) > max_hour_marks or span < 60 { return [] }
-
-  marks =
-    named.flat_map(at => List.filled_by(60 / cycle, turn => (leaves(card, at) + turn * cycle) % 60))
-  if marks.all(minute => is_ever_right(card, rule, minute)) { marks.sorted() } else { [] }
-}
-
-// A rule may only nearly repeat, so each of its departures at some minute can be an exception.
-fn is_ever_right(card: Card, rule: Rule, minute: Int) -> Bool {
-  proved require card.rules.has(rule)
-
-  card.request.transfer.feeder.schedule.departures[rule.first..rule.last + 1].any(
-    time => time % 60 == minute
-      and card.request.transfer.is_good(time, card.request.max_wait) != rule.is_told_by_gaps()
-  )
-}
-
-fn leaves(card: Card, at: Size) -> Time {
-  proved require at < card.request.transfer.feeder.schedule.departures.size
-
-  card.request.transfer.feeder.schedule.departures[at]
-}
-
 fn name(card: Card, at: Size) -> Text {
-  proved require at < card.request.transfer.feeder.schedule.departures.size
+  proved require at < card.request.departures().size
 
-  "the {clock.show(leaves(card, at))}"
+  "the {clock.show(card.leaves(at))}"
 }
 
 fn names(card: Card, positions: [Size]) -> List<Text> {
-  proved require every at in positions {
-    at < card.request.transfer.feeder.schedule.departures.size
-  }
+  proved require every at in positions { at < card.request.departures().size }
 
   positions.map(at => name(card, at))
 }
