@@ -1,20 +1,18 @@
 // Puts a card into a passenger's words.
 import unicode
-import ./card { Card, Rule }
+import ./advice { Advice, Repeat, Series }
+import ./card { Card }
 import ./clock { Hours, Time }
 import ./english { all_of, one_of, ordinal }
 import ./layout
 import ./transfer { Period, Transfer }
 
-// A sentence of advice, the notes below it, and the position of the first departure that it's
-// about.
-type Advice { at: Size, sentence: Text, notes: List<Text> = [] }
-
 pub fn card_text(card: Card) -> Text {
+  transfer = card.request.transfer
   var body = ""
-  for advice in advice_in_order(card) {
-    body += layout.bullet(advice.sentence)
-    for note in advice.notes { body += layout.paragraph(note, indent: 4) }
+  for piece in advice.in_order(card) {
+    body += layout.bullet(instruction(transfer, piece))
+    for note in notes(transfer, piece) { body += layout.paragraph(note, indent: 4) }
   }
 
   page(card, body)
@@ -110,82 +108,53 @@ fn missed_warning(card: Card) -> Text {
   " The {all_of(times).trim_prefix("the ")} {verbs} the last {card.request.transfer.onward.vehicle}."
 }
 
-// Exceptions go below the rule that they fall within. Those between two rules share a sentence.
-fn advice_in_order(card: Card) -> List<Advice> {
-  var all = card.rules.map(rule => Advice {
-    at: rule.first,
-    sentence: rule_sentence(card, rule),
-    notes: rule_notes(card, rule),
-  })
+fn instruction(transfer: Transfer, piece: Advice) -> Text {
+  match piece {
+    :series(series) => series_instruction(series, transfer.feeder.vehicle)
+    :one_by_one(times) => "Take {one_of(names(times))}."
+  }
+}
 
-  apart = card.exceptions.filter(at => not card.rules.any(rule => rule.spans(at)))
-  for group in apart.chunks_by(at => card.rules.count(rule => rule.first < at)) {
-    all.push(Advice { at: group[0], sentence: "Take {one_of(names(card, group))}." })
+fn series_instruction(series: Series, vehicle: Str) -> Text {
+  any_between = "Take any {vehicle} from {name(series.first)} to {name(series.last)}"
+  repeat = series.repeat else return "{any_between}."
+
+  them = if repeat.named.size == 1 { "it" } else { "each of them" }
+  meant = one_of(names(repeat.named) + ["every {ordinal(repeat.stride)} {vehicle} after {them}"])
+  if repeat.is_avoided { return "{any_between}, but not {meant}." }
+  "Take {meant}, up to {name(series.last)}."
+}
+
+// Returns what goes below the instruction.
+fn notes(transfer: Transfer, piece: Advice) -> List<Text> {
+  :series(series) = piece else return []
+  var all = List<Text>()
+  if series.repeat is some(repeat) { all.push(by_the_clock(repeat)) }
+  for leaves in series.skipped { all.push(skip_note(transfer, leaves)) }
+  if not series.added.is_empty() {
+    all.push("Exception: you can also take {one_of(names(series.added))}.")
   }
 
-  all.sorted_by(advice => advice.at)
+  all
 }
 
-fn rule_sentence(card: Card, rule: Rule) -> Text {
-  proved require card.rules.has(rule)
-
-  vehicle = card.request.transfer.feeder.vehicle
-  any_between = "Take any {vehicle} from {name(card, rule.first)} to {name(card, rule.last)}"
-  if rule.pattern.size == 1 { return "{any_between}." }
-
-  named = names(card, rule.named())
-  them = if named.size == 1 { "it" } else { "each of them" }
-  series = one_of(named + ["every {ordinal(rule.pattern.size)} {vehicle} after {them}"])
-  if rule.is_told_by_gaps() { return "{any_between}, but not {series}." }
-  "Take {series}, up to {name(card, rule.last)}."
-}
-
-fn rule_notes(card: Card, rule: Rule) -> List<Text> {
-  proved require card.rules.has(rule)
-
-  var notes = List<Text>()
-  if rule.pattern.size > 1 { notes.push(by_the_clock(card, rule)) }
-
-  within = card.exceptions.filter(at => rule.spans(at))
-  for at in within.filter(at => rule.covers(at)) { notes.push(skip_note(card, at)) }
-  added = within.filter(at => not rule.covers(at))
-  if not added.is_empty() {
-    notes.push("Exception: you can also take {one_of(names(card, added))}.")
-  }
-
-  notes
-}
-
-fn skip_note(card: Card, at: Size) -> Text {
-  proved require at < card.request.departures().size
-
-  skip = "Exception: don't take {name(card, at)}."
-  onward = card.request.transfer.onward.vehicle
-  trip =
-    card.request.transfer.trip(card.leaves(at)) else return "{skip} It misses the last {onward}."
-  "{skip} You'd wait {trip.wait.with_noun("minute")} for the {clock.show(trip.catches)} {onward}."
-}
-
-// Gives the rule's cycle in minutes, for a passenger who would rather not count departures.
-fn by_the_clock(card: Card, rule: Rule) -> Text {
-  proved require card.rules.has(rule)
-
-  repeats = "This repeats every {card.cycle_minutes(rule).with_noun("minute")}"
-  marks = card.hour_marks(rule).map(minute => ":{minute.zero_pad(2)}")
+// Gives a rule's cycle in minutes, for a passenger who would rather not count departures.
+fn by_the_clock(repeat: Repeat) -> Text {
+  repeats = "This repeats every {repeat.minutes.with_noun("minute")}"
+  marks = repeat.hour_marks.map(minute => ":{minute.zero_pad(2)}")
   if marks.is_empty() { return "{repeats}." }
 
-  verb = if rule.is_told_by_gaps() { "avoid" } else { "leave at" }
+  verb = if repeat.is_avoided { "avoid" } else { "leave at" }
   "{repeats}: {verb} {one_of(marks)} past the hour."
 }
 
-fn name(card: Card, at: Size) -> Text {
-  proved require at < card.request.departures().size
-
-  "the {clock.show(card.leaves(at))}"
+fn skip_note(transfer: Transfer, leaves: Time) -> Text {
+  skip = "Exception: don't take {name(leaves)}."
+  onward = transfer.onward.vehicle
+  trip = transfer.trip(leaves) else return "{skip} It misses the last {onward}."
+  "{skip} You'd wait {trip.wait.with_noun("minute")} for {name(trip.catches)} {onward}."
 }
 
-fn names(card: Card, positions: [Size]) -> List<Text> {
-  proved require every at in positions { at < card.request.departures().size }
+fn name(leaves: Time) -> Text { "the {clock.show(leaves)}" }
 
-  positions.map(at => name(card, at))
-}
+fn names(times: [Time]) -> List<Text> { times.map(time => name(time)) }
