@@ -1,5 +1,5 @@
 import ./clock { Hours, Minutes }
-import ./helpers { Day, DayHours, HourlyDay, bus_to_ferry, one_by_one }
+import ./helpers { Day, DayHours, HourlyDay, bus_to_ferry, every_ten, half_hourly, one_by_one }
 import ./schedule { Route, Schedule, Spell }
 import ./transfer { Transfer }
 
@@ -13,9 +13,6 @@ fn outline(bus: Str, ferry: Str, max_wait: Minutes) -> Text {
 
   "{rules.join("")}except {made.exceptions}"
 }
-
-const every_ten = "first 9:00; every 10 until 15:00"
-const half_hourly = "first 9:30; every 30 until 15:30"
 
 test "a steady day is one rule" {
   expect outline(every_ten, half_hourly, 5) == "1-34 x.., except []"

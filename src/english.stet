@@ -1,4 +1,4 @@
-// Lists and numbers in English. Nothing here knows about timetables.
+// Lists, numbers and capitals in English. Nothing here knows about timetables.
 
 pub fn one_of(choices: [Text]) -> Text {
   proved require choices.size > 0
@@ -36,6 +36,12 @@ pub fn ordinal(number: Size) -> Text {
   "{number}{suffix}"
 }
 
+pub fn capitalized(sentence: Str) -> Text {
+  initial = sentence.first_bytes(1)
+  "{initial.upper_ascii()}{sentence.trim_prefix(initial)}"
+}
+
+expect capitalized("the 9:10 is late") == "The 9:10 is late"
 expect one_of(["a"]) == "a"
 expect one_of(["a", "b"]) == "a or b"
 expect all_of(["a", "b", "c"]) == "a, b and c"

@@ -4,6 +4,9 @@ import ./clock { Hours }
 import ./timetable
 import ./transfer { Period, Transfer }
 
+pub const every_ten = "first 9:00; every 10 until 15:00"
+pub const half_hourly = "first 9:30; every 30 until 15:30"
+
 // Each route, and the periods, are given as their lines in a timetable, with "; " between them.
 pub fn bus_to_ferry(
   bus: Str,

@@ -8,11 +8,11 @@ import unicode
 import ./card { Card }
 import ./clock { Hours, Minutes }
 import ./condense
+import ./pages
 import ./reports
 import ./request { Request }
 import ./timetable { Timetable }
 import ./transfer { Transfer }
-import ./wording
 
 // Turns a timetable into advice on connections that a passenger can remember.
 type Command =
@@ -86,14 +86,14 @@ fn run(command: Command) {
   claim before io.with_stdout(_) { timetable.parse returned _ }
   claim never uses Stdout except [io.with_stdout]
 
-  pages = match command {
-    :cards(file, options) => read_cards(file, options).map(card => wording.card_text(card))
-    :expand(file, options) => read_cards(file, options).map(card => wording.expanded_text(card))
+  texts = match command {
+    :cards(file, options) => read_cards(file, options).map(card => pages.card_text(card))
+    :expand(file, options) => read_cards(file, options).map(card => pages.expanded_text(card))
     :cycles(file, choice) => read_transfers(file, choice).map(transfer => reports.cycles(transfer))
     :departures(file) => read_timetable(file).routes.map((_, route) => reports.departures(route))
   }
 
-  io.with_stdout(add => add(pages.join("\n"))) catch e {
+  io.with_stdout(add => add(texts.join("\n"))) catch e {
     fail Failure { exit_code: 3, message: "the output is incomplete: {e}" }
   }
 }

@@ -4,10 +4,10 @@ import ./card { Card }
 import ./clock { Hours, Minutes }
 import ./condense
 import ./helpers { Day, DayHours, HourlyDay, Sketch, bus_to_ferry, night_times, one_by_one }
+import ./pages
 import ./reading { number_after, sentences, times_in }
 import ./request { Request }
 import ./transfer { Period }
-import ./wording
 
 // The buses that a rule spans, those that it names, and whether those are the ones to avoid.
 type Series { buses: List<Int> = [], named: List<Int> = [], is_avoided: Bool = false }
@@ -134,7 +134,7 @@ test "a passenger who follows the printed card takes exactly the good buses" (da
   facts = facts_of(day)
   for max_wait in [0, 5, 10, 17, 25, 50] {
     limit = Minutes(max_wait + day.margin)
-    card = wording.card_text(condense.card_for(Request(day.transfer(), limit)))
+    card = pages.card_text(condense.card_for(Request(day.transfer(), limit)))
     expect follow(card, facts) == facts.good(limit)
   }
 }
@@ -146,21 +146,20 @@ test "the words are right for any rules, and not just the easiest" (
 ) {
   facts = facts_of(day)
   limit = Minutes(max_wait % 45 + day.margin)
-  page =
-    wording.card_text(Card(Request(day.transfer(), limit), day.sketched_rules(limit, sketches)))
+  page = pages.card_text(Card(Request(day.transfer(), limit), day.sketched_rules(limit, sketches)))
   expect follow(page, facts) == facts.good(limit)
 }
 
 test "the printed last connection is the last bus that reaches a ferry" (day: Day, max_wait: u8) {
   card = condense.card_for(Request(day.transfer(), max_wait))
-  for page in [wording.card_text(card), wording.expanded_text(card)] {
+  for page in [pages.card_text(card), pages.expanded_text(card)] {
     check_last_connection(page, facts_of(day), max_wait)
   }
 }
 
 test "a page states the limit, ride, walk and margin that it's based on" (day: Day, max_wait: u8) {
   card = condense.card_for(Request(day.transfer(), max_wait))
-  for page in [wording.card_text(card), wording.expanded_text(card)] {
+  for page in [pages.card_text(card), pages.expanded_text(card)] {
     opening = paragraphs(page).0.replace(")", " ")
     expect ["most", "(ride", "walk", "margin"].map(marker => number_after(marker, opening))
       == [Int(max_wait), day.ride, day.walk, day.margin]
@@ -169,7 +168,7 @@ test "a page states the limit, ride, walk and margin that it's based on" (day: D
 
 test "below its terms, a page gives each period's buses and ride, in time order" (day: Day) {
   card = condense.card_for(Request(day.transfer(), 10))
-  for page in [wording.card_text(card), wording.expanded_text(card)] {
+  for page in [pages.card_text(card), pages.expanded_text(card)] {
     said = sentences(paragraphs(page).0)[1..]
     expect said.size == day.periods().size
     for at, period in day.periods() {
@@ -184,8 +183,7 @@ test "below its terms, a page gives each period's buses and ride, in time order"
 
 test "an expansion has a row for each good bus, with its true times" (day: Day, max_wait: u8) {
   facts = facts_of(day)
-  listing =
-    paragraphs(wording.expanded_text(condense.card_for(Request(day.transfer(), max_wait)))).1
+  listing = paragraphs(pages.expanded_text(condense.card_for(Request(day.transfer(), max_wait)))).1
   rows = listing.lines()
   if facts.good(max_wait).is_empty() {
     expect listing.starts_with("No bus meets that waiting limit") and rows.size == 1
@@ -209,7 +207,7 @@ test "a card for some hours, followed or expanded, gives exactly the good buses 
   for max_wait in [0, 5, 10, 17, 25, 50] {
     limit = Minutes(max_wait + day.margin)
     card = condense.card_for(Request(day.transfer(), limit, hours))
-    (page, listing) = (wording.card_text(card), wording.expanded_text(card))
+    (page, listing) = (pages.card_text(card), pages.expanded_text(card))
     good = facts.good(limit).filter(bus => hours.from <= bus < hours.until)
     if facts.buses.any(bus => hours.from <= bus < hours.until) {
       expect follow(page, facts) == good
@@ -245,7 +243,7 @@ test "a page with nothing to take gives the true reason, for any hours" (has_bus
       }
 
       card = condense.card_for(Request(transfer, 10, Hours { from, until }))
-      for page in [wording.card_text(card), wording.expanded_text(card)] {
+      for page in [pages.card_text(card), pages.expanded_text(card)] {
         expect paragraphs(page).1.replace("\n", " ") == "{reason}."
       }
     }
@@ -258,8 +256,7 @@ test "a page for some hours states them, and keeps the lines of periods with a b
 ) {
   hours = day.hours(sketch)
   buses = day.buses().filter(bus => hours.from <= bus < hours.until)
-  all_day =
-    sentences(paragraphs(wording.card_text(condense.card_for(Request(day.transfer(), 10)))).0)
+  all_day = sentences(paragraphs(pages.card_text(condense.card_for(Request(day.transfer(), 10)))).0)
   var kept = List<Text>()
   for at, period in day.periods() {
     if buses.any(bus => period.hours.from <= bus < period.hours.until) {
@@ -268,7 +265,7 @@ test "a page for some hours states them, and keeps the lines of periods with a b
   }
 
   card = condense.card_for(Request(day.transfer(), 10, hours))
-  for page in [wording.card_text(card), wording.expanded_text(card)] {
+  for page in [pages.card_text(card), pages.expanded_text(card)] {
     said = sentences(paragraphs(page).0)
     expect times_in(said[0]) == [Int(hours.from), Int(hours.until)]
     expect said[1].starts_with("Wait at most") and said[2..] == kept
@@ -288,7 +285,7 @@ test "long steady services read back, for each pair of intervals" {
   waits =
     helpers.waits(buses, transfer.onward.schedule.departures.map(time => Int(time)), _ => 18, 2)
   facts = Facts { buses, waits, rides: List.filled(48 * 60, 14), walk: 4 }
-  card = wording.card_text(condense.card_for(Request(transfer, limit)))
+  card = pages.card_text(condense.card_for(Request(transfer, limit)))
   expect follow(card, facts) == facts.good(limit)
   check_last_connection(card, facts, limit)
 }
@@ -299,7 +296,7 @@ test "a card reads back, however the ferries are spaced in each hour" (day: Hour
   waits = helpers.waits(buses, ferries, _ => 18, 2)
   facts = Facts { buses, waits, rides: List.filled(48 * 60, 14), walk: 4 }
   for limit in [5, 10, 17, 25] {
-    expect follow(wording.card_text(condense.card_for(Request(transfer, limit))), facts)
+    expect follow(pages.card_text(condense.card_for(Request(transfer, limit))), facts)
       == facts.good(limit)
   }
 }
@@ -333,7 +330,7 @@ test "a slow period at the end of the day reads back, wherever it falls" {
     walk: 4,
   }
 
-  card = wording.card_text(condense.card_for(Request(transfer, limit)))
+  card = pages.card_text(condense.card_for(Request(transfer, limit)))
   expect follow(card, facts) == facts.good(limit)
   check_last_connection(card, facts, limit)
 }

@@ -1,114 +1,52 @@
-// Puts a card into a passenger's words.
-import unicode
+// The sentences of a card, in a passenger's words.
 import ./advice { Advice, Repeat, Series }
 import ./card { Card }
 import ./clock { Hours, Time }
-import ./english { all_of, one_of, ordinal }
-import ./layout
+import ./english { all_of, capitalized, one_of, ordinal }
+import ./request { Request }
 import ./transfer { Period, Transfer }
 
-pub fn card_text(card: Card) -> Text {
-  transfer = card.request.transfer
-  var body = ""
-  for piece in advice.in_order(card) {
-    body += layout.bullet(instruction(transfer, piece))
-    for note in notes(transfer, piece) { body += layout.paragraph(note, indent: 4) }
-  }
-
-  page(card, body)
-}
-
-// The same card, with a row for each departure that it recommends.
-pub fn expanded_text(card: Card) -> Text {
-  trips = card.expand()
-  if trips.is_empty() { return page(card, "") }
-
-  transfer = card.request.transfer
-  var rows: List<List<Text>> = [
-    [transfer.feeder.name, "Get off", "End of walk", transfer.onward.name, "Wait"],
-  ]
-  for trip in trips {
-    gets_off = trip.leaves + transfer.ride_at(trip.leaves)
-    times: List<Time> = [trip.leaves, gets_off, gets_off + transfer.walk, trip.catches]
-    rows.push(times.map(time => clock.show(time)) + ["{trip.wait}"])
-  }
-
-  page(card, unicode.format_table(rows, [:right; 5]))
-}
-
-// The last connection always has a paragraph of its own, even if the advice covers it.
-fn page(card: Card, body: Str) -> Text {
-  transfer = card.request.transfer
-  terms = "Wait at most {card.request.max_wait.with_noun("minute")} "
-    + "(ride {transfer.ride}, walk {transfer.walk}, safety margin {transfer.margin})."
-  var opening = layout.heading(transfer.title())
-  if card.request.hours is some(hours) { opening += layout.paragraph(hours_sentence(hours)) }
-  opening += layout.paragraph(terms)
-  for period in transfer.periods.sorted_by(period => period.hours.from) {
-    if period_sentence(card, period) is some(sentence) { opening += layout.paragraph(sentence) }
-  }
-
-  middle = if body.is_empty() { layout.paragraph(nothing_to_take(card)) } else { "{body}" }
-  [opening, middle, layout.paragraph(last_connection(card))].join("\n")
-}
-
-fn hours_sentence(hours: Hours) -> Text {
+pub fn hours_sentence(hours: Hours) -> Text {
   "This card is for leaving at or after {clock.show(hours.from)} "
     + "and before {clock.show(hours.until)}."
 }
 
-// Describes the whole period, unless none of its departures is in the card's hours.
-fn period_sentence(card: Card, period: Period) -> Text? {
-  proved require card.request.transfer.periods.has(period)
-
-  transfer = card.request.transfer
-  within = card.request.departures().filter(time => period.hours.has(time))
-  if not within.any(time => card.request.asks_about(time)) { return none }
-  which = match within {
-    [first, .., last] => "From the {clock.show(first)} to the {clock.show(last)}"
-    else => "On the {clock.show(within[0])}"
-  }
-
-  "{which} {transfer.feeder.vehicle}, the ride takes {period.ride.with_noun("minute")}."
+pub fn terms(request: Request) -> Text {
+  transfer = request.transfer
+  "Wait at most {request.max_wait.with_noun("minute")} "
+    + "(ride {transfer.ride}, walk {transfer.walk}, safety margin {transfer.margin})."
 }
 
-fn nothing_to_take(card: Card) -> Text {
-  feeder = card.request.transfer.feeder
-  if not card.request.departures().any(time => card.request.asks_about(time)) {
-    is_night_meant = feeder.schedule.night_departures()
-      .any(time => card.request.asks_about(clock.watch_time(time)))
+// Describes the whole period, unless none of its departures is in the card's hours.
+pub fn period_sentence(request: Request, period: Period) -> Text? {
+  proved require request.transfer.periods.has(period)
+
+  within = request.departures().filter(time => period.hours.has(time))
+  if not within.any(time => request.asks_about(time)) { return none }
+  which = match within {
+    [first, .., last] => "From {name(first)} to {name(last)}"
+    else => "On {name(within[0])}"
+  }
+
+  "{which} {request.transfer.feeder.vehicle}, the ride takes {period.ride.with_noun("minute")}."
+}
+
+// Says why a card recommends nothing.
+pub fn nothing_to_take(request: Request) -> Text {
+  feeder = request.transfer.feeder
+  if not request.departures().any(time => request.asks_about(time)) {
+    is_night_meant =
+      feeder.schedule.night_departures().any(time => request.asks_about(clock.watch_time(time)))
     hint = if is_night_meant { " Write times past midnight as 24:00 or later." } else { "" }
     return "No {feeder.vehicle} leaves in those hours.{hint}"
   }
 
-  reason = if card.request.max_wait < card.request.transfer.margin {
-    ", which is less than the safety margin"
-  } else {
-    ""
-  }
-
+  is_below_margin = request.max_wait < request.transfer.margin
+  reason = if is_below_margin { ", which is less than the safety margin" } else { "" }
   "No {feeder.vehicle} meets that waiting limit{reason}."
 }
 
-fn last_connection(card: Card) -> Text {
-  feeder = card.request.transfer.feeder.vehicle
-  onward = card.request.transfer.onward.vehicle
-  trip =
-    card.last else return "Last connection: none. Every {feeder} is too late for the last {onward}."
-  warning = if trip.wait > card.request.max_wait { ", which is over the limit" } else { "" }
-  "Last connection: the {clock.show(trip.leaves)} {feeder}, for the {clock.show(trip.catches)} {onward}. "
-    + "You wait {trip.wait.with_noun("minute")}{warning}.{missed_warning(card)}"
-}
-
-// Without this, a passenger would take it that anything before the last connection works too.
-fn missed_warning(card: Card) -> Text {
-  if card.missed.is_empty() { return "" }
-  times = card.missed.map(time => "the {clock.show(time)}")
-  verbs = if times.size == 1 { "leaves earlier but misses" } else { "leave earlier but miss" }
-  " The {all_of(times).trim_prefix("the ")} {verbs} the last {card.request.transfer.onward.vehicle}."
-}
-
-fn instruction(transfer: Transfer, piece: Advice) -> Text {
+pub fn instruction(transfer: Transfer, piece: Advice) -> Text {
   match piece {
     :series(series) => series_instruction(series, transfer.feeder.vehicle)
     :one_by_one(times) => "Take {one_of(names(times))}."
@@ -126,7 +64,7 @@ fn series_instruction(series: Series, vehicle: Str) -> Text {
 }
 
 // Returns what goes below the instruction.
-fn notes(transfer: Transfer, piece: Advice) -> List<Text> {
+pub fn notes(transfer: Transfer, piece: Advice) -> List<Text> {
   :series(series) = piece else return []
   var all = List<Text>()
   if series.repeat is some(repeat) { all.push(by_the_clock(repeat)) }
@@ -153,6 +91,25 @@ fn skip_note(transfer: Transfer, leaves: Time) -> Text {
   onward = transfer.onward.vehicle
   trip = transfer.trip(leaves) else return "{skip} It misses the last {onward}."
   "{skip} You'd wait {trip.wait.with_noun("minute")} for {name(trip.catches)} {onward}."
+}
+
+pub fn last_connection(card: Card) -> Text {
+  feeder = card.request.transfer.feeder.vehicle
+  onward = card.request.transfer.onward.vehicle
+  trip =
+    card.last else return "Last connection: none. Every {feeder} is too late for the last {onward}."
+  over = if trip.wait > card.request.max_wait { ", which is over the limit" } else { "" }
+  said = "Last connection: {name(trip.leaves)} {feeder}, for {name(trip.catches)} {onward}. "
+    + "You wait {trip.wait.with_noun("minute")}{over}."
+  if card.missed.is_empty() { said } else { "{said} {missed_warning(card.missed, onward)}" }
+}
+
+// Without this, a passenger would take it that anything before the last connection works too.
+fn missed_warning(missed: [Time], onward: Str) -> Text {
+  proved require missed.size > 0
+
+  verbs = if missed.size == 1 { "leaves earlier but misses" } else { "leave earlier but miss" }
+  capitalized("{all_of(names(missed))} {verbs} the last {onward}.")
 }
 
 fn name(leaves: Time) -> Text { "the {clock.show(leaves)}" }

@@ -1,15 +1,12 @@
 import ./condense
-import ./helpers { bus_to_ferry }
-import ./request { Request }
+import ./helpers { bus_to_ferry, every_ten, half_hourly }
+import ./pages { card_text }
 
 // Returns the card without its line breaks.
 fn said(bus: Str, ferry: Str, max_wait: clock.Minutes, periods: Str = "") -> Text {
   transfer = bus_to_ferry(bus, ferry, periods: periods)
   card_text(condense.card_for(Request(transfer, max_wait))).words().list().join(" ")
 }
-
-const every_ten = "first 9:00; every 10 until 15:00"
-const half_hourly = "first 9:30; every 30 until 15:30"
 
 test "each form of rule" {
   expect said(every_ten, half_hourly, 5)
@@ -66,13 +63,6 @@ test "a rule runs on through a change of ride, and skips a bus that misses the l
     )
 }
 
-test "an expansion gives each bus its own ride" {
-  transfer =
-    bus_to_ferry("first 9:00; then 9:10", half_hourly, periods: "ride 23 from 9:00 until 9:10")
-  expect expanded_text(condense.card_for(Request(transfer, 5)))
-    .contains("9:00     9:23         9:27   9:30     3\n9:10     9:24         9:28   9:30     2\n")
-}
-
 test "departures outside any rule are listed in their place" {
   ferry = "first 9:20; then 10:30; every 30 until 12:00; then 14:10; then 15:20"
   text = said(every_ten, ferry, 5)
@@ -93,21 +83,6 @@ test "a card says so if there's no connection at all" {
   )
 }
 
-test "each period has its own line, which wraps, even if the ride doesn't change" {
-  transfer = bus_to_ferry(
-    "first 23:30; every 30 until 25:00",
-    "first 26:00",
-    periods: "ride 14 from 24:00 until 30:00; ride 14 from 0:00 until 24:00",
-  )
-
-  expect card_text(condense.card_for(Request(transfer, 10))).lines()[3..7] == [
-    "On the 23:30 bus, the ride takes 14 minutes.",
-    "From the 0:00 (next day) to the 1:00 (next day) bus, the ride takes 14",
-    "minutes.",
-    "",
-  ]
-}
-
 test "the last connection's paragraph ends with the earlier buses that miss, whatever the limit" {
   (until, warning) = each(
     ("9:11", "The 9:10 leaves earlier but misses"),
@@ -122,21 +97,6 @@ test "the last connection's paragraph ends with the earlier buses that miss, wha
 test "a slow bus after the last connection isn't named as missing it" {
   expect said(every_ten, "first 10:00", 30, "ride 45 from 9:30 until 9:41")
     .ends_with("Last connection: the 9:20 bus, for the 10:00 ferry. You wait 22 minutes.")
-}
-
-test "the hours have a line above the terms, which wraps" {
-  card = condense.card_for(Request(bus_to_ferry(every_ten, half_hourly), 10, Hours {
-    from: 1440,
-    until: 1530,
-  }))
-
-  expect each(card_text(card), expanded_text(card)).lines()[2..7] == [
-    "This card is for leaving at or after 0:00 (next day) and before 1:30",
-    "(next day).",
-    "Wait at most 10 minutes (ride 14, walk 4, safety margin 2).",
-    "",
-    "No bus leaves in those hours.",
-  ]
 }
 
 test "a period's line goes by its departures, and not by its own times" {
