@@ -1,5 +1,5 @@
-import ./helpers { bus_to_ferry }
 import ./request { Request }
+import ./testing/samples { bus_to_ferry }
 
 test "exceptions go with the rule that they fall within, and the others are listed in their place" {
   // Each ferry suits the bus that leaves 20 minutes before it.

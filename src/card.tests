@@ -1,5 +1,6 @@
 import ./clock { Hours, Minutes }
-import ./helpers { Day, DayHours, Sketch, bus_to_ferry }
+import ./helpers { Day, DayHours, Sketch }
+import ./testing/samples { bus_to_ferry }
 
 // The waits go 12, 2, 22, and the ferry that the 1:10 would catch doesn't run.
 fn with_a_gap(max_wait: Minutes, hours: Hours? = none) -> Request {

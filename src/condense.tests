@@ -1,6 +1,7 @@
 import ./clock { Hours, Minutes }
-import ./helpers { Day, DayHours, HourlyDay, bus_to_ferry, every_ten, half_hourly, one_by_one }
+import ./helpers { Day, DayHours, HourlyDay }
 import ./schedule { Route, Schedule, Spell }
+import ./testing/samples { bus_to_ferry, every_ten, half_hourly, one_by_one }
 import ./transfer { Transfer }
 
 // Shows each rule as its first and last positions and its pattern, and then the exceptions.

@@ -1,4 +1,5 @@
-import ./helpers { Day, bus_to_ferry }
+import ./helpers { Day }
+import ./testing/samples { bus_to_ferry }
 
 expect length(10, 30) == 3
 expect length(20, 30) == 3

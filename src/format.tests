@@ -1,7 +1,8 @@
 // Writes whole timetables in all the ways that README.md allows, and reads them back. The reader's
 // proofs say nothing of which files it accepts, or of the line that it blames.
 import ./clock { Hours }
-import ./helpers { DayPeriods, DayRoute, night_times }
+import ./helpers { DayPeriods, DayRoute, night_buses, night_times, periods_among }
+import ./testing/samples { one_by_one, period_line }
 import ./timetable
 import ./transfer { Period }
 
@@ -49,7 +50,7 @@ fn File.lines(self) -> List<Text> {
       var below =
         List.filled_by(3, turn => terms[(Int(link.order) + turn * (1 + link.order % 2)) % 3])
       for at, period in @periods_of(link) {
-        below.insert(link.periods[at].place % (below.size + 1), helpers.period_line(period))
+        below.insert(link.periods[at].place % (below.size + 1), period_line(period))
       }
 
       all.extend(below)
@@ -66,10 +67,7 @@ fn File.lines(self) -> List<Text> {
 }
 
 fn File.periods_of(self, link: Link) -> List<Period> {
-  helpers.periods_among(
-    @services[link.from % @services.size].route.play(0).departures,
-    link.periods,
-  )
+  periods_among(@services[link.from % @services.size].route.play(0).departures, link.periods)
 }
 
 fn File.place_of(self, link: Link) -> Int { link.place % (@services.size + 1) }
@@ -190,7 +188,7 @@ test "a period is refused just when it has the watch time of a night bus that's 
   is_reversed: Bool,
 ) {
   for night in nights {
-    buses = helpers.night_buses(night.map(time => time.has_bus))
+    buses = night_buses(night.map(time => time.has_bus))
     first = buses.first() else continue
     var periods = night_periods(night, buses)
     if is_reversed { periods.reverse() }
@@ -203,9 +201,9 @@ test "a period is refused just when it has the watch time of a night bus that's 
       period => left_out.any(bus => period.hours.from <= bus - 1440 < period.hours.until)
     )
 
-    above = "route Ferry; first 0:00; route Bus; {helpers.one_by_one(buses)}; "
+    above = "route Ferry; first 0:00; route Bus; {one_by_one(buses)}; "
       + "connect Bus -> Ferry; ride 10; walk 3; margin 2; "
-    text = above + periods.map(period => helpers.period_line(period)).join("; ")
+    text = above + periods.map(period => period_line(period)).join("; ")
     expect blamed_line(text.replace("; ", "\n")) == at_fault.map(at => above.count("; ") + at + 1)
   }
 }

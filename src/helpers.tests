@@ -1,28 +1,8 @@
-// Builds routes and transfers for tests.
+// Generates whole days of service, and works out their answers the slow way.
 import ./card { Rule }
 import ./clock { Hours }
-import ./timetable
+import ./testing/samples { bus_to_ferry, each_hour, period_line, written }
 import ./transfer { Period, Transfer }
-
-pub const every_ten = "first 9:00; every 10 until 15:00"
-pub const half_hourly = "first 9:30; every 30 until 15:30"
-
-// Each route, and the periods, are given as their lines in a timetable, with "; " between them.
-pub fn bus_to_ferry(
-  bus: Str,
-  ferry: Str,
-  ride: Int = 14,
-  walk: Int = 4,
-  margin: Int = 2,
-  periods: Str = "",
-) -> Transfer {
-  text = "route Bus; vehicle bus; {bus}; route Ferry; vehicle ferry; {ferry}; "
-    + "connect Bus -> Ferry; ride {ride}; walk {walk}; margin {margin}; {periods}"
-  parsed = timetable.parse(text.replace("; ", "\n")) catch e { panic("{e.message}") }
-  parsed.transfers[0]
-}
-
-// The rest generates whole days of service, and works out their answers the slow way.
 
 // Most of these share factors, as real intervals do, and two of them don't.
 table Frequency | minutes: Int {
@@ -121,8 +101,6 @@ fn Played.gaps(self) -> Map<Int, Int> {
   found
 }
 
-pub fn written(time: Int) -> Text { "{time / 60}:{(time % 60).zero_pad(2)}" }
-
 // The makings of a period. It passes over some buses and then spans some, and may start before its
 // first bus and end after its last. `place` says where its line goes.
 pub type DayPeriod {
@@ -150,10 +128,6 @@ pub fn periods_among(buses: [Int], sketches: [DayPeriod]) -> List<Period> {
   }
 
   periods
-}
-
-pub fn period_line(period: Period) -> Text {
-  "ride {period.ride} from {written(period.hours.from)} until {written(period.hours.until)}"
 }
 
 pub fn Day.buses(self) -> List<Int> { @bus.play(@opening.time).departures }
@@ -229,13 +203,7 @@ pub fn HourlyDay.buses(self) -> List<Int> {
 }
 
 // The ferries begin before the buses, and go on after them.
-pub fn HourlyDay.ferries(self) -> List<Int> {
-  List.filled_by(10 * 60, minute => 5 * 60 + minute).filter(time => @sailings.has(time % 60))
-}
-
-pub fn one_by_one(departures: [Int]) -> Text {
-  "first {departures.map(time => written(time)).join("; then ")}"
-}
+pub fn HourlyDay.ferries(self) -> List<Int> { each_hour(5, 14, @sailings) }
 
 // Each of 0:00, 0:30, 4:59 and 5:00 is here a day later too.
 pub const night_times: List<Int> = [0, 30, 299, 300, 1439, 1440, 1470, 1739, 1740, 2879]

@@ -1,5 +1,6 @@
 // These tests run the real main on a simulated machine.
 import server/scenarios { CommandResult, run_command, start_command }
+import ./testing/samples { each_hour, one_by_one, timetable_text }
 
 const small = """
   route Bus
@@ -15,14 +16,6 @@ const small = """
     walk 4
     margin 3
   """
-
-// Each route is given as its lines, and so are the connection's terms, with "; " between them.
-fn bus_to_ferry(bus: Str, ferry: Str, terms: Str) -> Text {
-  "route Bus; vehicle bus; {bus}; route Ferry; vehicle ferry; {ferry}; connect Bus -> Ferry; {terms}".replace(
-    "; ",
-    "\n",
-  )
-}
 
 fn with_tool(scene: fn()) {
   scenarios.run(main, autostart: false, files: [("small", small)], scene)
@@ -182,7 +175,7 @@ test "every command refuses a bad period, and periods with no plain ride" with s
   )
 
   input =
-    bus_to_ferry("first 6:00; every 30 until 24:30", "first 6:35; every 30 until 25:05", terms)
+    timetable_text("first 6:00; every 30 until 24:30", "first 6:35; every 30 until 25:05", terms)
   with_tool(() => {
     expect run_command("{command} -", input: input) == refused(1, "-:{message}")
   })
@@ -190,7 +183,7 @@ test "every command refuses a bad period, and periods with no plain ride" with s
 
 // The connection's last line is line 12.
 fn night_service() -> Text {
-  bus_to_ferry(
+  timetable_text(
     "first 5:00; every 30 until 25:30",
     "first 5:20; every 30 until 25:50",
     "ride 10; walk 3; margin 2",
@@ -242,7 +235,7 @@ test "a reader that goes away ends the tool with 141" with scenarios {
 }
 
 test "cycles ends a stretch where the ride's minutes change, unless it's too late" with scenarios {
-  input = bus_to_ferry(
+  input = timetable_text(
     "first 6:00; every 10 until 9:00",
     "first 6:05; every 30 until 9:05",
     "ride 14; walk 4; margin 2; ride 22 from 7:00 until 7:30; ride 22 from 7:30 until 8:00; "
@@ -272,7 +265,7 @@ test "cycles ends a stretch where the ride's minutes change, unless it's too lat
 }
 
 test "cards names a period, and advises by each bus's own ride" with scenarios {
-  input = bus_to_ferry(
+  input = timetable_text(
     "first 7:00; every 10 until 12:00",
     "first 7:05; every 30 until 12:05",
     "ride 14; walk 4; margin 2; ride 22 from 7:00 until 9:00",
@@ -297,7 +290,7 @@ test "cards names a period, and advises by each bus's own ride" with scenarios {
 }
 
 test "expand names the periods in time order, and shows each bus's own ride" with scenarios {
-  input = bus_to_ferry(
+  input = timetable_text(
     "first 6:30; every 30 until 9:30",
     "first 7:00; every 30 until 10:00",
     "ride 1 from 9:00 until 9:01; ride 25 from 8:00 until 8:45; ride 24 from 7:00 until 8:00; "
@@ -329,7 +322,7 @@ test "expand names the periods in time order, and shows each bus's own ride" wit
 }
 
 test "cards skips, and warns of, a bus that misses the last ferry" with scenarios {
-  input = bus_to_ferry(
+  input = timetable_text(
     "first 18:00; every 5 until 19:00",
     "first 19:02",
     "ride 12; walk 3; margin 2; ride 30 from 18:00 until 18:35",
@@ -353,7 +346,7 @@ test "cards skips, and warns of, a bus that misses the last ferry" with scenario
 }
 
 test "expand warns of each earlier bus that misses the last ferry" with scenarios {
-  input = bus_to_ferry(
+  input = timetable_text(
     "first 23:00; every 10 until 24:30",
     "first 23:30; every 30 until 24:30",
     "ride 10; walk 3; margin 2; ride 60 from 23:20 until 24:00",
@@ -379,16 +372,10 @@ test "expand warns of each earlier bus that misses the last ferry" with scenario
   })
 }
 
-// Returns a route that sails at two minutes past each of these hours.
-fn twice_hourly(first_hour: Int, last_hour: Int, early: Str, late: Str) -> Text {
-  hours = List.filled_by(last_hour - first_hour + 1, at => first_hour + at)
-  "first {hours.map(hour => "{hour}:{early}; then {hour}:{late}").join("; then ")}"
-}
-
 test "cards gives one rule for advice that's the same each hour" with scenarios {
-  input = bus_to_ferry(
+  input = timetable_text(
     "first 6:00; every 10 until 22:00",
-    twice_hourly(6, 22, "10", "35"),
+    one_by_one(each_hour(6, 22, [10, 35])),
     "ride 14; walk 4; margin 2",
   )
   expected = """
@@ -411,9 +398,9 @@ test "cards gives one rule for advice that's the same each hour" with scenarios 
 
 test "cards gives an hourly rule, and not a shorter one with an exception each hour"
     with scenarios {
-  input = bus_to_ferry(
+  input = timetable_text(
     "first 6:40; every 10 until 9:00",
-    twice_hourly(7, 9, "05", "25"),
+    one_by_one(each_hour(7, 9, [5, 25])),
     "ride 14; walk 4; margin 2",
   )
   expected = """
@@ -589,7 +576,7 @@ test "hours in which nothing leaves aren't an error" with scenarios {
 }
 
 test "such hours get a hint if a night bus is in them by the watch" with scenarios {
-  input = bus_to_ferry(
+  input = timetable_text(
     "first 22:00; every 30 until 25:30",
     "first 22:20; every 30 until 25:50",
     "ride 10; walk 3; margin 2",
@@ -720,7 +707,7 @@ test "departures shows a change of interval between two departures, and a time p
 }
 
 test "cycles gives the buses before, during and after the ferry's service" with scenarios {
-  input = bus_to_ferry(
+  input = timetable_text(
     "first 8:30; every 10 until 11:00",
     "first 9:45; every 25 until 11:00",
     "ride 14; walk 4; margin 3",
@@ -741,7 +728,7 @@ test "cycles gives the buses before, during and after the ferry's service" with 
 }
 
 test "cards names the buses to avoid, if that's shorter" with scenarios {
-  input = bus_to_ferry(
+  input = timetable_text(
     "first 9:00; every 10 until 15:00",
     "first 9:30; every 60 until 15:30",
     "ride 14; walk 4; margin 2",
@@ -765,7 +752,7 @@ test "cards names the buses to avoid, if that's shorter" with scenarios {
 }
 
 test "cards gives no minutes to avoid if the only bus at one of them is good" with scenarios {
-  input = bus_to_ferry(
+  input = timetable_text(
     "first 9:00; every 5 until 10:30",
     "first 9:30; every 20 until 9:50; then 9:55; then 10:10; every 20 until 10:50",
     "ride 14; walk 4; margin 2",
@@ -831,7 +818,7 @@ test "cards says why it recommends nothing, and calls a route with no vehicle a 
 }
 
 test "a part of the day that would lose its service is refused with its line" with scenarios {
-  input = bus_to_ferry(
+  input = timetable_text(
     "first 6:00; every 60 until 22:10; every 10 until 22:50",
     "first 6:30; every 60 until 23:30",
     "ride 14; walk 4; margin 2",

@@ -1,6 +1,6 @@
 import ./clock { Hours }
 import ./condense
-import ./helpers { bus_to_ferry, every_ten, half_hourly }
+import ./testing/samples { bus_to_ferry, every_ten, half_hourly }
 
 test "an expansion gives each bus its own ride" {
   transfer =

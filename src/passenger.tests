@@ -3,10 +3,11 @@
 import ./card { Card }
 import ./clock { Hours, Minutes }
 import ./condense
-import ./helpers { Day, DayHours, HourlyDay, Sketch, bus_to_ferry, night_times, one_by_one }
+import ./helpers { Day, DayHours, HourlyDay, Sketch, night_buses, night_times }
 import ./pages
-import ./reading { number_after, sentences, times_in }
 import ./request { Request }
+import ./testing/phrases { number_after, sentences, times_in }
+import ./testing/samples { bus_to_ferry, one_by_one, period_line }
 import ./transfer { Period }
 
 // The buses that a rule spans, those that it names, and whether those are the ones to avoid.
@@ -228,7 +229,7 @@ test "a card for some hours, followed or expanded, gives exactly the good buses 
 }
 
 test "a page with nothing to take gives the true reason, for any hours" (has_bus: [Bool; 10]) {
-  buses = helpers.night_buses(has_bus)
+  buses = night_buses(has_bus)
   first = buses.first() else return
   night = buses.filter(bus => 1440 <= bus < first + 1440)
   transfer = bus_to_ferry(one_by_one(buses), "first 0:00")  // Every bus is too late for it.
@@ -312,7 +313,7 @@ test "a slow period at the end of the day reads back, wherever it falls" {
   transfer = bus_to_ferry(
     "first 20:00; every 10 until 25:00",
     "first 20:30; every 20 until 24:30",
-    periods: helpers.period_line(period),
+    periods: period_line(period),
   )
 
   rides = List.filled_by(48 * 60, minute => if period.hours.from <= minute < period.hours.until {

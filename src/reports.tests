@@ -1,6 +1,7 @@
 // Reads the listings back from their text, and compares them with the minute-by-minute model.
-import ./helpers { Day, bus_to_ferry }
-import ./reading { number_after, times_in }
+import ./helpers { Day }
+import ./testing/phrases { number_after, times_in }
+import ./testing/samples { bus_to_ferry, written }
 
 // What `cycles` says about one stretch of the day.
 type Told { first: Int, last: Int, service: Text, ride: Int? = none, pattern: Text = "" }
@@ -159,9 +160,9 @@ type Steady { gap: Gap, is_listed: [Bool; 12] }
 
 // Gives each later departure a line of its own, which is a `then` if it's one of those listed.
 fn Steady.lines(self, first: Int) -> Text {
-  var lines = "first {helpers.written(first)}"
+  var lines = "first {written(first)}"
   for at, is_listed in @is_listed {
-    time = helpers.written(first + (at + 1) * @gap)
+    time = written(first + (at + 1) * @gap)
     lines.add(if is_listed { "; then {time}" } else { "; every {@gap} until {time}" })
   }
 
@@ -169,7 +170,7 @@ fn Steady.lines(self, first: Int) -> Text {
 }
 
 fn Steady.plainly(self, first: Int) -> Text {
-  "first {helpers.written(first)}; every {@gap} until {helpers.written(first + 12 * @gap)}"
+  "first {written(first)}; every {@gap} until {written(first + 12 * @gap)}"
 }
 
 test "a steady service has the same cycles however it's written" (bus: Steady, ferry: Steady) {

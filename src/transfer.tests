@@ -1,4 +1,4 @@
-import ./helpers { bus_to_ferry }
+import ./testing/samples { bus_to_ferry }
 
 const ferries = "first 1:00; every 30 until 2:00"
 

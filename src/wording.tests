@@ -1,6 +1,6 @@
 import ./condense
-import ./helpers { bus_to_ferry, every_ten, half_hourly }
 import ./pages { card_text }
+import ./testing/samples { bus_to_ferry, every_ten, half_hourly }
 
 // Returns the card without its line breaks.
 fn said(bus: Str, ferry: Str, max_wait: clock.Minutes, periods: Str = "") -> Text {
