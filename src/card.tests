@@ -1,5 +1,6 @@
 import ./clock { Hours, Minutes }
 import ./helpers { Day, DayHours, Sketch }
+import ./testing/model { Facts }
 import ./testing/samples { bus_to_ferry }
 
 // The waits go 12, 2, 22, and the ferry that the 1:10 would catch doesn't run.
@@ -57,6 +58,11 @@ test "a limit below the margin recommends nothing, but keeps the last connection
   expect card.last == Trip { leaves: 100, catches: 120, wait: 2 }
 }
 
+fn check_trips(trips: [Trip], facts: Facts, max_wait: Int, hours: Hours? = none) {
+  expect trips.map(trip => (Int(trip.leaves), Int(trip.wait)))
+    == facts.good(max_wait, hours).map(bus => (bus, facts.waits[bus]))
+}
+
 test "whatever the rules, a card expands to the model's trips in order" (
   day: Day,
   max_wait: u8,
@@ -65,8 +71,7 @@ test "whatever the rules, a card expands to the model's trips in order" (
 ) {
   rules = day.sketched_rules(max_wait, sketches) + wild
   trips = Card(Request(day.transfer(), max_wait), rules).expand()
-  expect trips.map(trip => (Int(trip.leaves), Int(trip.wait)))
-    == day.waits().filter_map((bus, wait) => if wait <= max_wait { (bus, wait) } else { none })
+  check_trips(trips, day.facts(), max_wait)
 }
 
 test "hours take in a departure at their start, and not one at their end" {
@@ -97,8 +102,5 @@ test "whatever the rules, a card with hours expands to the model's trips in thos
   hours = day.hours(sketch)
   trips =
     Card(Request(day.transfer(), max_wait, hours), day.sketched_rules(max_wait, sketches)).expand()
-  expect trips.map(trip => (Int(trip.leaves), Int(trip.wait)))
-    == day.waits().filter_map((bus, wait) => {
-      if wait <= max_wait and hours.from <= bus < hours.until { (bus, wait) } else { none }
-    })
+  check_trips(trips, day.facts(), max_wait, hours)
 }

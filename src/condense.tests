@@ -1,6 +1,7 @@
 import ./clock { Hours, Minutes }
 import ./helpers { Day, DayHours, HourlyDay }
 import ./schedule { Route, Schedule, Spell }
+import ./testing/model { Facts }
 import ./testing/samples { bus_to_ferry, every_ten, half_hourly, one_by_one }
 import ./transfer { Transfer }
 
@@ -130,7 +131,7 @@ test "a card is no harder to remember than one hourly rule for its evenly spaced
   end = even[even.size - 1]
   buses = if has_other_buses { [301, 340] + even + [end + 7, end + 50] } else { even }
   transfer = bus_to_ferry(one_by_one(buses), one_by_one(day.ferries()))
-  waits = helpers.waits(buses, day.ferries(), _ => 18, 2)
+  waits = Facts(buses, day.ferries()).waits
   for limit in [5, 10, 17, 25, 45] {
     good = even.filter(bus => waits[bus] <= limit)
     [first, .., last] = good else continue

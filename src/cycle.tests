@@ -34,7 +34,7 @@ test "the day is divided where either frequency changes" {
 
 test "in a steady stretch, two waits are equal just when they're whole cycles apart" (day: Day) {
   found = stretches(day.transfer())
-  waits = day.waits()
+  waits = day.facts().waits
   expect found.flat_map(stretch => stretch.departures.map(time => Int(time))) == day.buses()
   for stretch in found {
     expect stretch.departures.all(time => waits.has(time) != (stretch.service is :too_late))

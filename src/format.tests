@@ -67,7 +67,10 @@ fn File.lines(self) -> List<Text> {
 }
 
 fn File.periods_of(self, link: Link) -> List<Period> {
-  periods_among(@services[link.from % @services.size].route.play(0).departures, link.periods)
+  periods_among(
+    @services[link.from % @services.size].route.play(0).route.departures(),
+    link.periods,
+  )
 }
 
 fn File.place_of(self, link: Link) -> Int { link.place % (@services.size + 1) }
@@ -103,7 +106,8 @@ test "a timetable reads back as it was written" (file: File, ends_abruptly: Bool
     service = file.services[at]
     expect route.name == file.name(at)
     expect route.vehicle == if service.vehicle_at is none { "departure" } else { "night boat" }
-    expect route.schedule.departures.map(time => Int(time)) == service.route.play(0).departures
+    expect route.schedule.departures.map(time => Int(time))
+      == service.route.play(0).route.departures()
   }
 
   expect found.transfers.size == file.links.size

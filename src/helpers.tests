@@ -1,6 +1,7 @@
-// Generates whole days of service, and works out their answers the slow way.
+// Generates whole days of service.
 import ./card { Rule }
 import ./clock { Hours }
+import ./testing/model { Facts, Watched }
 import ./testing/samples { bus_to_ferry, each_hour, period_line, written }
 import ./transfer { Period, Transfer }
 
@@ -43,62 +44,30 @@ pub type Day {
   period_sketches: DayPeriods,
 }
 
-// A route's lines in a timetable, its departures, and those of them that follow a break.
-// `lost_line` counts from 1 to the first line whose part of the day was due a departure and got
-// none.
-pub type Played {
-  pub lines: Text,
-  pub departures: List<Int>,
-  pub lost_line: Int?,
-  fresh_starts: List<Int>,
-}
+// A route's lines in a timetable, and the model's view of it. `lost_line` counts from 1 to the
+// first line whose part of the day was due a departure and got none.
+pub data Played { lines: Text, route: Watched, lost_line: Int? }
 
-// Finds the departures by watching every minute. Unless `may_lose_parts`, a part that would be lost
-// is lengthened to reach its first departure.
+// Unless `may_lose_parts`, a part that would be lost is lengthened to reach its first departure.
 pub fn DayRoute.play(self, opens: Int, may_lose_parts: Bool = false) -> Played {
-  var now = opens + @first, lines = "first {written(now)}", due = now, departures = List<Int>()
-  var fresh_starts = List<Int>(), lost_line: Int? = none
+  var route = Watched(opens + @first), lines = "first {written(opens + @first)}"
+  var lost_line: Int? = none
   for part in @parts {
-    var until = now + 1 + part.half_hours * 30 + part.odd_minutes
-    is_lost = now + part.frequency.minutes <= until <= due
-    if is_lost and not may_lose_parts { until = due + 1 }
-    lines.add("; every {part.frequency.minutes} until {written(until)}")
+    interval = part.frequency.minutes
+    var until = route.now + 1 + part.half_hours * 30 + part.odd_minutes
+    is_lost = route.would_lose(interval, until)
+    if is_lost and not may_lose_parts { until = route.due + 1 }
+    lines.add("; every {interval} until {written(until)}")
     if is_lost and may_lose_parts and lost_line is none { lost_line = lines.count("; ") + 1 }
-
-    while now < until {
-      if now == due {
-        departures.push(now)
-        due += part.frequency.minutes
-      }
-
-      now += 1
-    }
+    route.run(interval, until)
 
     if part.ending is :takes_a_break(minutes) {
-      if now == due { departures.push(now) }
-      now += 1 + minutes
-      due = now
-      fresh_starts.push(now)
-      lines.add("; then {written(now)}")
+      route.start_afresh(until + 1 + minutes)
+      lines.add("; then {written(route.now)}")
     }
   }
 
-  if now == due { departures.push(now) }
-  Played { lines, departures, lost_line, fresh_starts }
-}
-
-// Returns the minutes from each departure to the next, unless there's a break between them. A gap
-// that's the same as one beside it is no break.
-fn Played.gaps(self) -> Map<Int, Int> {
-  var found = Map<Int, Int>()
-  for at in 1..@departures.size {
-    (before, after) = (@departures[at - 1], @departures[at])
-    gap = after - before
-    is_repeated = @departures.get(at - 2) == before - gap or @departures.get(at + 1) == after + gap
-    if is_repeated or not @fresh_starts.has(after) { found[before] = gap }
-  }
-
-  found
+  Played { lines, route, lost_line }
 }
 
 // The makings of a period. It passes over some buses and then spans some, and may start before its
@@ -130,10 +99,10 @@ pub fn periods_among(buses: [Int], sketches: [DayPeriod]) -> List<Period> {
   periods
 }
 
-pub fn Day.buses(self) -> List<Int> { @bus.play(@opening.time).departures }
-pub fn Day.ferries(self) -> List<Int> { @ferry.play(@opening.time).departures }
-pub fn Day.bus_gaps(self) -> Map<Int, Int> { @bus.play(@opening.time).gaps() }
-pub fn Day.ferry_gaps(self) -> Map<Int, Int> { @ferry.play(@opening.time).gaps() }
+pub fn Day.buses(self) -> List<Int> { @bus.play(@opening.time).route.departures() }
+pub fn Day.ferries(self) -> List<Int> { @ferry.play(@opening.time).route.departures() }
+pub fn Day.bus_gaps(self) -> Map<Int, Int> { @bus.play(@opening.time).route.gaps() }
+pub fn Day.ferry_gaps(self) -> Map<Int, Int> { @ferry.play(@opening.time).route.gaps() }
 
 pub fn Day.transfer(self) -> Transfer {
   bus_to_ferry(
@@ -148,35 +117,8 @@ pub fn Day.transfer(self) -> Transfer {
 
 pub fn Day.periods(self) -> List<Period> { periods_among(@buses(), @period_sketches) }
 
-// Returns the ride for a bus that leaves at each minute of the day.
-pub fn Day.rides(self) -> List<Int> {
-  var rides = List.filled(48 * 60, Int(@ride))
-  for period in @periods() {
-    for minute in period.hours.from..period.hours.until { rides[minute] = period.ride }
-  }
-
-  rides
-}
-
-pub fn Day.waits(self) -> Map<Int, Int> {
-  rides = @rides()
-  waits(@buses(), @ferries(), bus => rides[bus] + @walk, @margin)
-}
-
-// Returns the wait after each bus that connects with a ferry.
-pub fn waits(
-  buses: [Int],
-  ferries: [Int],
-  ride_and_walk: fn(Int) -> Int,
-  margin: Int,
-) -> Map<Int, Int> {
-  var found = Map<Int, Int>()
-  for bus in buses {
-    spare = ferries.map(ferry => ferry - bus - ride_and_walk(bus))
-    if spare.filter(minutes => minutes >= margin).min() is some(wait) { found[bus] = wait }
-  }
-
-  found
+pub fn Day.facts(self) -> Facts {
+  Facts(@buses(), @ferries(), @ride, @walk, @margin, @periods())
 }
 
 // The makings of some hours. Each end is on a bus, or a minute to either side of it.
@@ -223,10 +165,8 @@ type Marks = List<Bool> where it.size <= 6
 
 // Returns rules that each run from one good bus to another, with any pattern in between.
 pub fn Day.sketched_rules(self, max_wait: Int, sketches: [Sketch]) -> List<Rule> {
-  (buses, waits_by_bus) = (@buses(), @waits())
-  good = waits_by_bus.keys()
-    .filter(bus => waits_by_bus[bus] <= max_wait)
-    .filter_map(bus => buses.find(bus))
+  facts = @facts()
+  good = facts.good(max_wait).filter_map(bus => facts.buses.find(bus))
   var rules = List<Rule>(), next = 0
   for sketch in sketches {
     first = good.get(next + sketch.passed_over) else break

@@ -6,6 +6,7 @@ import ./condense
 import ./helpers { Day, DayHours, HourlyDay, Sketch, night_buses, night_times }
 import ./pages
 import ./request { Request }
+import ./testing/model { Facts }
 import ./testing/phrases { number_after, sentences, times_in }
 import ./testing/samples { bus_to_ferry, one_by_one, period_line }
 import ./transfer { Period }
@@ -40,19 +41,6 @@ fn Series.by_counting(self, stride: Int) -> List<Int> {
 
   @taken(bus => meant.has(bus))
 }
-
-// What a card has to agree with. `rides` has the ride for each minute of the day.
-type Facts { buses: List<Int>, waits: Map<Int, Int>, rides: List<Int>, walk: Int }
-
-fn facts_of(day: Day) -> Facts {
-  Facts { buses: day.buses(), waits: day.waits(), rides: day.rides(), walk: day.walk }
-}
-
-fn Facts.good(self, max_wait: Int) -> List<Int> {
-  @waits.keys().filter(bus => @waits[bus] <= max_wait)
-}
-
-fn Facts.ferry_for(self, bus: Int) -> Int { bus + @rides[bus] + @walk + @waits[bus] }
 
 // Returns the opening, the advice and the last connection.
 fn paragraphs(page: Str) -> (Text, Text, Text) {
@@ -132,7 +120,7 @@ fn check_last_connection(page: Str, facts: Facts, max_wait: Int) {
 }
 
 test "a passenger who follows the printed card takes exactly the good buses" (day: Day) {
-  facts = facts_of(day)
+  facts = day.facts()
   for max_wait in [0, 5, 10, 17, 25, 50] {
     limit = Minutes(max_wait + day.margin)
     card = pages.card_text(condense.card_for(Request(day.transfer(), limit)))
@@ -145,7 +133,7 @@ test "the words are right for any rules, and not just the easiest" (
   max_wait: u8,
   sketches: List<Sketch>,
 ) {
-  facts = facts_of(day)
+  facts = day.facts()
   limit = Minutes(max_wait % 45 + day.margin)
   page = pages.card_text(Card(Request(day.transfer(), limit), day.sketched_rules(limit, sketches)))
   expect follow(page, facts) == facts.good(limit)
@@ -154,7 +142,7 @@ test "the words are right for any rules, and not just the easiest" (
 test "the printed last connection is the last bus that reaches a ferry" (day: Day, max_wait: u8) {
   card = condense.card_for(Request(day.transfer(), max_wait))
   for page in [pages.card_text(card), pages.expanded_text(card)] {
-    check_last_connection(page, facts_of(day), max_wait)
+    check_last_connection(page, day.facts(), max_wait)
   }
 }
 
@@ -183,7 +171,7 @@ test "below its terms, a page gives each period's buses and ride, in time order"
 }
 
 test "an expansion has a row for each good bus, with its true times" (day: Day, max_wait: u8) {
-  facts = facts_of(day)
+  facts = day.facts()
   listing = paragraphs(pages.expanded_text(condense.card_for(Request(day.transfer(), max_wait)))).1
   rows = listing.lines()
   if facts.good(max_wait).is_empty() {
@@ -204,12 +192,12 @@ test "a card for some hours, followed or expanded, gives exactly the good buses 
   day: Day,
   sketch: DayHours,
 ) {
-  (facts, hours) = (facts_of(day), day.hours(sketch))
+  (facts, hours) = (day.facts(), day.hours(sketch))
   for max_wait in [0, 5, 10, 17, 25, 50] {
     limit = Minutes(max_wait + day.margin)
     card = condense.card_for(Request(day.transfer(), limit, hours))
     (page, listing) = (pages.card_text(card), pages.expanded_text(card))
-    good = facts.good(limit).filter(bus => hours.from <= bus < hours.until)
+    good = facts.good(limit, hours)
     if facts.buses.any(bus => hours.from <= bus < hours.until) {
       expect follow(page, facts) == good
     } else {
@@ -282,10 +270,7 @@ test "long steady services read back, for each pair of intervals" {
     "first 16:25; every {ferry_gap} until 21:00; then 22:25; every {ferry_gap} until 27:30",
   )
 
-  buses = transfer.feeder.schedule.departures.map(time => Int(time))
-  waits =
-    helpers.waits(buses, transfer.onward.schedule.departures.map(time => Int(time)), _ => 18, 2)
-  facts = Facts { buses, waits, rides: List.filled(48 * 60, 14), walk: 4 }
+  facts = Facts.for_routes_of(transfer)
   card = pages.card_text(condense.card_for(Request(transfer, limit)))
   expect follow(card, facts) == facts.good(limit)
   check_last_connection(card, facts, limit)
@@ -294,8 +279,7 @@ test "long steady services read back, for each pair of intervals" {
 test "a card reads back, however the ferries are spaced in each hour" (day: HourlyDay) {
   (buses, ferries) = (day.buses(), day.ferries())
   transfer = bus_to_ferry(one_by_one(buses), one_by_one(ferries))
-  waits = helpers.waits(buses, ferries, _ => 18, 2)
-  facts = Facts { buses, waits, rides: List.filled(48 * 60, 14), walk: 4 }
+  facts = Facts(buses, ferries)
   for limit in [5, 10, 17, 25] {
     expect follow(pages.card_text(condense.card_for(Request(transfer, limit))), facts)
       == facts.good(limit)
@@ -316,21 +300,7 @@ test "a slow period at the end of the day reads back, wherever it falls" {
     periods: period_line(period),
   )
 
-  rides = List.filled_by(48 * 60, minute => if period.hours.from <= minute < period.hours.until {
-    ride
-  } else {
-    14
-  })
-
-  buses = transfer.feeder.schedule.departures.map(time => Int(time))
-  ferries = transfer.onward.schedule.departures.map(time => Int(time))
-  facts = Facts {
-    buses,
-    waits: helpers.waits(buses, ferries, bus => rides[bus] + 4, 2),
-    rides,
-    walk: 4,
-  }
-
+  facts = Facts.for_routes_of(transfer, [period])
   card = pages.card_text(condense.card_for(Request(transfer, limit)))
   expect follow(card, facts) == facts.good(limit)
   check_last_connection(card, facts, limit)

@@ -1,5 +1,6 @@
 // Reads the listings back from their text, and compares them with the minute-by-minute model.
 import ./helpers { Day }
+import ./testing/model { Facts }
 import ./testing/phrases { number_after, times_in }
 import ./testing/samples { bus_to_ferry, written }
 
@@ -39,7 +40,8 @@ fn Told.intervals(self) -> (Int, Int)? {
 }
 
 // Checks that the listing has each bus once, and that all it says of their waits is true.
-fn check_waits(page: Str, buses: [Int], waits: Map<Int, Int>) {
+fn check_waits(page: Str, facts: Facts) {
+  (buses, waits) = (facts.buses, facts.waits)
   all = read_cycles(page)
   expect all.flat_map(told => told.among(buses)) == buses
   for told in all {
@@ -70,26 +72,22 @@ fn check_cycle(told: Told, buses: [Int], waits: Map<Int, Int>, minutes: Int) {
   }
 }
 
-fn ferry_for(day: Day, bus: Int, waits: Map<Int, Int>) -> Int {
-  bus + day.rides()[bus] + day.walk + waits[bus]
-}
-
 fn gap_before(time: Int, gaps: Map<Int, Int>) -> Int? {
   gaps.filter_map((from, gap) => if from + gap == time { gap } else { none }).first()
 }
 
 test "the printed cycles and waits are the day's real ones" (day: Day) {
-  check_waits(cycles(day.transfer()), day.buses(), day.waits())
+  check_waits(cycles(day.transfer()), day.facts())
 }
 
 test "with periods, a stretch names the ride of all its buses, unless it's too late" (day: Day) {
-  (buses, rides) = (day.buses(), day.rides())
+  facts = day.facts()
   all = read_cycles(cycles(day.transfer()))
   for at, told in all {
     if day.periods().is_empty() or told.service == "too late for Ferry" {
       expect told.ride is none
     } else {
-      expect told.among(buses).all(bus => told.ride == rides[bus])
+      expect told.among(facts.buses).all(bus => told.ride == facts.rides[bus])
     }
 
     // Where there's no cycle, only a change in the heading's words ends a stretch.
@@ -107,21 +105,19 @@ test "long steady services repeat as printed, for each pair of intervals" {
     "first 6:21; every {ferry_gap} until 42:00",
   )
 
-  buses = transfer.feeder.schedule.departures.map(time => Int(time))
-  waits =
-    helpers.waits(buses, transfer.onward.schedule.departures.map(time => Int(time)), _ => 18, 2)
-  check_waits(cycles(transfer), buses, waits)
+  check_waits(cycles(transfer), Facts.for_routes_of(transfer))
   expect read_cycles(cycles(transfer)).count(told => told.intervals() == (bus_gap, ferry_gap)) == 1
 }
 
 // Calling every bus irregular, or giving each its own stretch, would be true but useless.
 test "a cycle is given wherever both routes keep an interval, for as long as they do" (day: Day) {
-  (buses, ferries, waits) = (day.buses(), day.ferries(), day.waits())
+  facts = day.facts()
+  (buses, ferries, waits) = (facts.buses, facts.ferries, facts.waits)
   (bus_gaps, ferry_gaps) = (day.bus_gaps(), day.ferry_gaps())
   all = read_cycles(cycles(day.transfer()))
   for told in all {
     for bus in told.among(buses).filter(bus => waits.has(bus)) {
-      ferry = ferry_for(day, bus, waits)
+      ferry = facts.ferry_for(bus)
       bus_gap = bus_gaps.get(bus) else gap_before(bus, bus_gaps)
       ferry_gap = gap_before(ferry, ferry_gaps) else ferry_gaps.get(ferry)
       if bus_gap is some(feeder)
@@ -141,7 +137,7 @@ test "a cycle is given wherever both routes keep an interval, for as long as the
     }
 
     (earlier, later) = (all[at - 1].last, all[at].first)
-    (from, to) = (ferry_for(day, earlier, waits), ferry_for(day, later, waits))
+    (from, to) = (facts.ferry_for(earlier), facts.ferry_for(later))
     expect bus_gaps.get(earlier) != bus_gap
       or ferries.any(ferry => from <= ferry < to and ferry_gaps.get(ferry) != ferry_gap)
   }
