@@ -1,7 +1,8 @@
 import ./clock { Hours, Minutes }
-import ./helpers { Day, DayHours, Sketch }
+import ./testing/days { Day, DayHours }
 import ./testing/model { Facts }
 import ./testing/samples { bus_to_ferry }
+import ./testing/sketches { Sketch, sketched_rules }
 
 // The waits go 12, 2, 22, and the ferry that the 1:10 would catch doesn't run.
 fn with_a_gap(max_wait: Minutes, hours: Hours? = none) -> Request {
@@ -69,7 +70,7 @@ test "whatever the rules, a card expands to the model's trips in order" (
   wild: List<Rule>,
   sketches: List<Sketch>,
 ) {
-  rules = day.sketched_rules(max_wait, sketches) + wild
+  rules = sketched_rules(day.facts(), max_wait, sketches) + wild
   trips = Card(Request(day.transfer(), max_wait), rules).expand()
   check_trips(trips, day.facts(), max_wait)
 }
@@ -100,7 +101,9 @@ test "whatever the rules, a card with hours expands to the model's trips in thos
   sketches: List<Sketch>,
 ) {
   hours = day.hours(sketch)
-  trips =
-    Card(Request(day.transfer(), max_wait, hours), day.sketched_rules(max_wait, sketches)).expand()
+  trips = Card(
+    Request(day.transfer(), max_wait, hours),
+    sketched_rules(day.facts(), max_wait, sketches),
+  ).expand()
   check_trips(trips, day.facts(), max_wait, hours)
 }

@@ -1,6 +1,7 @@
 import ./clock { Hours, Minutes }
-import ./helpers { Day, DayHours, HourlyDay }
 import ./schedule { Route, Schedule, Spell }
+import ./testing/days { Day, DayHours }
+import ./testing/hourly_days { HourlyDay }
 import ./testing/model { Facts }
 import ./testing/samples { bus_to_ferry, every_ten, half_hourly, one_by_one }
 import ./transfer { Transfer }

@@ -1,4 +1,4 @@
-import ./helpers { Day }
+import ./testing/days { Day }
 import ./testing/samples { bus_to_ferry }
 
 expect length(10, 30) == 3

@@ -1,7 +1,8 @@
 // Writes whole timetables in all the ways that README.md allows, and reads them back. The reader's
 // proofs say nothing of which files it accepts, or of the line that it blames.
 import ./clock { Hours }
-import ./helpers { DayPeriods, DayRoute, night_buses, night_times, periods_among }
+import ./testing/days { DayPeriods, DayRoute, periods_among }
+import ./testing/nights { night_buses, night_times }
 import ./testing/samples { one_by_one, period_line }
 import ./timetable
 import ./transfer { Period }

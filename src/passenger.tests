@@ -3,12 +3,15 @@
 import ./card { Card }
 import ./clock { Hours, Minutes }
 import ./condense
-import ./helpers { Day, DayHours, HourlyDay, Sketch, night_buses, night_times }
 import ./pages
 import ./request { Request }
+import ./testing/days { Day, DayHours }
+import ./testing/hourly_days { HourlyDay }
 import ./testing/model { Facts }
+import ./testing/nights { night_buses, night_times }
 import ./testing/phrases { number_after, sentences, times_in }
 import ./testing/samples { bus_to_ferry, one_by_one, period_line }
+import ./testing/sketches { Sketch, sketched_rules }
 import ./transfer { Period }
 
 // The buses that a rule spans, those that it names, and whether those are the ones to avoid.
@@ -135,7 +138,8 @@ test "the words are right for any rules, and not just the easiest" (
 ) {
   facts = day.facts()
   limit = Minutes(max_wait % 45 + day.margin)
-  page = pages.card_text(Card(Request(day.transfer(), limit), day.sketched_rules(limit, sketches)))
+  page =
+    pages.card_text(Card(Request(day.transfer(), limit), sketched_rules(facts, limit, sketches)))
   expect follow(page, facts) == facts.good(limit)
 }
 

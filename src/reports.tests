@@ -1,5 +1,5 @@
 // Reads the listings back from their text, and compares them with the minute-by-minute model.
-import ./helpers { Day }
+import ./testing/days { Day }
 import ./testing/model { Facts }
 import ./testing/phrases { number_after, times_in }
 import ./testing/samples { bus_to_ferry, written }

@@ -1,5 +1,5 @@
 import tasks
-import ./helpers { Day }
+import ./testing/days { Day }
 
 const sample = """
   # A comment

@@ -1,9 +1,8 @@
-// Generates whole days of service.
-import ./card { Rule }
-import ./clock { Hours }
-import ./testing/model { Facts, Watched }
-import ./testing/samples { bus_to_ferry, each_hour, period_line, written }
-import ./transfer { Period, Transfer }
+// Generates whole days of service, with their periods and some hours to ask about.
+import /src/clock { Hours }
+import /src/transfer { Period, Transfer }
+import ./model { Facts, Watched }
+import ./samples { bus_to_ferry, period_line, written }
 
 // Most of these share factors, as real intervals do, and two of them don't.
 table Frequency | minutes: Int {
@@ -131,52 +130,4 @@ pub fn Day.hours(self, sketch: DayHours) -> Hours {
   other = max(buses[Int(sketch.buses.1) % buses.size] + sketch.nudges.1, 0)
   from = min(one, other)
   Hours { from, until: max(max(one, other), from + 1) }
-}
-
-// A Day's ferries keep an interval for a while, but these sail at any minutes past each hour.
-pub type HourlyDay { gap: HourlyGap, first: Start, length: Length, sailings: Sailings }
-type HourlyGap = Int where 1 <= it <= 60 and 60 % it == 0
-type Length = Int where 60 <= it <= 300
-type Sailings = List<PastTheHour> where 1 <= it.size <= 5
-type PastTheHour = Int where 0 <= it <= 59
-
-pub fn HourlyDay.buses(self) -> List<Int> {
-  List.filled_by(@length / @gap + 1, at => 6 * 60 + @first + at * @gap)
-}
-
-// The ferries begin before the buses, and go on after them.
-pub fn HourlyDay.ferries(self) -> List<Int> { each_hour(5, 14, @sailings) }
-
-// Each of 0:00, 0:30, 4:59 and 5:00 is here a day later too.
-pub const night_times: List<Int> = [0, 30, 299, 300, 1439, 1440, 1470, 1739, 1740, 2879]
-
-pub fn night_buses(has_bus: [Bool]) -> List<Int> {
-  var buses = List<Int>()
-  for at, time in night_times {
-    if has_bus[at] { buses.push(time) }
-  }
-
-  buses
-}
-
-// The makings of a rule. Rules that are generated directly almost never fit a day.
-pub type Sketch { passed_over: Few, length: Few, marks: Marks }
-type Marks = List<Bool> where it.size <= 6
-
-// Returns rules that each run from one good bus to another, with any pattern in between.
-pub fn Day.sketched_rules(self, max_wait: Int, sketches: [Sketch]) -> List<Rule> {
-  facts = @facts()
-  good = facts.good(max_wait).filter_map(bus => facts.buses.find(bus))
-  var rules = List<Rule>(), next = 0
-  for sketch in sketches {
-    first = good.get(next + sketch.passed_over) else break
-    next = min(next + sketch.passed_over + 1 + sketch.length, good.size - 1)
-    last = good[next]
-    var pattern: List<Bool> = [true]
-    pattern.extend(sketch.marks)
-    pattern[(last - first) % pattern.size] = true
-    rules.push(Rule { first, last, pattern })
-  }
-
-  rules
 }
