@@ -51,11 +51,8 @@ fn paragraphs(page: Str) -> (Text, Text, Text) {
   (opening, advice, last)
 }
 
-// Returns the buses that the card says to take, and checks that its other remarks agree.
-fn follow(card: Str, facts: Facts) -> List<Int> {
-  advice = paragraphs(card).1
-  if advice.starts_with("No bus meets that waiting limit") { return [] }
-
+// Returns the buses that the advice says to take, and checks that its other remarks agree.
+fn follow(advice: Str, facts: Facts) -> List<Int> {
   var taken = List<Int>(), series = Series {}, counted = List<Int>(), skipped = 0
   var named_minutes = List<Series>()
   for sentence in sentences(advice) {
@@ -100,8 +97,33 @@ fn follow(card: Str, facts: Facts) -> List<Int> {
     expect named.buses.any(bus => taken.has(bus) != named.is_avoided)
   }
 
-  expect not taken.is_empty()
   taken.sorted()
+}
+
+fn reason_for_nothing(facts: Facts, max_wait: Int, hours: Hours?) -> Text {
+  if hours is some(part) and facts.buses_in(part).is_empty() {
+    night = facts.buses.filter(bus => 1440 <= bus < facts.buses[0] + 1440)
+    if night.any(bus => part.from <= bus - 1440 < part.until) {
+      "No bus leaves in those hours. Write times past midnight as 24:00 or later."
+    } else {
+      "No bus leaves in those hours."
+    }
+  } else if max_wait < facts.margin {
+    "No bus meets that waiting limit, which is less than the safety margin."
+  } else {
+    "No bus meets that waiting limit."
+  }
+}
+
+// A card has to lead to exactly the good buses, or else give the true reason that there are none.
+fn check_advice(page: Str, facts: Facts, max_wait: Int, hours: Hours? = none) {
+  advice = paragraphs(page).1
+  good = facts.good(max_wait, hours)
+  if good.is_empty() {
+    expect advice.replace("\n", " ") == reason_for_nothing(facts, max_wait, hours)
+  } else {
+    expect follow(advice, facts) == good
+  }
 }
 
 fn check_last_connection(page: Str, facts: Facts, max_wait: Int) {
@@ -127,7 +149,7 @@ test "a passenger who follows the printed card takes exactly the good buses" (da
   for max_wait in [0, 5, 10, 17, 25, 50] {
     limit = Minutes(max_wait + day.margin)
     card = pages.card_text(condense.card_for(Request(day.transfer(), limit)))
-    expect follow(card, facts) == facts.good(limit)
+    check_advice(card, facts, limit)
   }
 }
 
@@ -140,7 +162,7 @@ test "the words are right for any rules, and not just the easiest" (
   limit = Minutes(max_wait % 45 + day.margin)
   page =
     pages.card_text(Card(Request(day.transfer(), limit), sketched_rules(facts, limit, sketches)))
-  expect follow(page, facts) == facts.good(limit)
+  check_advice(page, facts, limit)
 }
 
 test "the printed last connection is the last bus that reaches a ferry" (day: Day, max_wait: u8) {
@@ -179,7 +201,7 @@ test "an expansion has a row for each good bus, with its true times" (day: Day, 
   listing = paragraphs(pages.expanded_text(condense.card_for(Request(day.transfer(), max_wait)))).1
   rows = listing.lines()
   if facts.good(max_wait).is_empty() {
-    expect listing.starts_with("No bus meets that waiting limit") and rows.size == 1
+    expect listing == reason_for_nothing(facts, max_wait, none)
     return
   }
 
@@ -201,14 +223,9 @@ test "a card for some hours, followed or expanded, gives exactly the good buses 
     limit = Minutes(max_wait + day.margin)
     card = condense.card_for(Request(day.transfer(), limit, hours))
     (page, listing) = (pages.card_text(card), pages.expanded_text(card))
-    good = facts.good(limit, hours)
-    if facts.buses.any(bus => hours.from <= bus < hours.until) {
-      expect follow(page, facts) == good
-    } else {
-      expect paragraphs(page).1 == "No bus leaves in those hours."
-    }
-
-    expect paragraphs(listing).1.lines()[1..].map(row => times_in(row)[0]) == good
+    check_advice(page, facts, limit, hours)
+    expect paragraphs(listing).1.lines()[1..].map(row => times_in(row)[0])
+      == facts.good(limit, hours)
 
     // The advice names no bus outside the hours, even to skip it. A wait's sentence names a ferry.
     for sentence in sentences(paragraphs(page).1).filter(said => not said.starts_with("You'd")) {
@@ -222,22 +239,15 @@ test "a card for some hours, followed or expanded, gives exactly the good buses 
 
 test "a page with nothing to take gives the true reason, for any hours" (has_bus: [Bool; 10]) {
   buses = night_buses(has_bus)
-  first = buses.first() else return
-  night = buses.filter(bus => 1440 <= bus < first + 1440)
-  transfer = bus_to_ferry(one_by_one(buses), "first 0:00")  // Every bus is too late for it.
+  if buses.is_empty() { return }
+  ferries = [0]  // Every bus is too late for it.
+  (transfer, facts) = (bus_to_ferry(one_by_one(buses), one_by_one(ferries)), Facts(buses, ferries))
   for at, from in night_times {
     for until in night_times[at + 1..] {
-      reason = if buses.any(bus => from <= bus < until) {
-        "No bus meets that waiting limit"
-      } else if night.any(bus => from <= bus - 1440 < until) {
-        "No bus leaves in those hours. Write times past midnight as 24:00 or later"
-      } else {
-        "No bus leaves in those hours"
-      }
-
-      card = condense.card_for(Request(transfer, 10, Hours { from, until }))
+      hours = Hours { from, until }
+      card = condense.card_for(Request(transfer, 10, hours))
       for page in [pages.card_text(card), pages.expanded_text(card)] {
-        expect paragraphs(page).1.replace("\n", " ") == "{reason}."
+        expect paragraphs(page).1.replace("\n", " ") == reason_for_nothing(facts, 10, hours)
       }
     }
   }
@@ -276,7 +286,7 @@ test "long steady services read back, for each pair of intervals" {
 
   facts = Facts.for_routes_of(transfer)
   card = pages.card_text(condense.card_for(Request(transfer, limit)))
-  expect follow(card, facts) == facts.good(limit)
+  check_advice(card, facts, limit)
   check_last_connection(card, facts, limit)
 }
 
@@ -285,8 +295,7 @@ test "a card reads back, however the ferries are spaced in each hour" (day: Hour
   transfer = bus_to_ferry(one_by_one(buses), one_by_one(ferries))
   facts = Facts(buses, ferries)
   for limit in [5, 10, 17, 25] {
-    expect follow(pages.card_text(condense.card_for(Request(transfer, limit))), facts)
-      == facts.good(limit)
+    check_advice(pages.card_text(condense.card_for(Request(transfer, limit))), facts, limit)
   }
 }
 
@@ -306,6 +315,6 @@ test "a slow period at the end of the day reads back, wherever it falls" {
 
   facts = Facts.for_routes_of(transfer, [period])
   card = pages.card_text(condense.card_for(Request(transfer, limit)))
-  expect follow(card, facts) == facts.good(limit)
+  check_advice(card, facts, limit)
   check_last_connection(card, facts, limit)
 }
