@@ -1,31 +1,7 @@
 // These tests run the real main on a simulated machine.
-import server/scenarios { CommandResult, run_command, start_command }
+import server/scenarios { run_command, start_command }
+import ./end_to_end/tool { printed, refused, small, with_tool }
 import ./testing/samples { each_hour, one_by_one, timetable_text }
-
-const small = """
-  route Bus
-    vehicle bus
-    first 9:00
-    every 10 until 10:50
-  route Ferry
-    vehicle ferry
-    first 9:30
-    every 30 until 11:00
-  connect Bus -> Ferry
-    ride 14
-    walk 4
-    margin 3
-  """
-
-fn with_tool(scene: fn()) {
-  scenarios.run(main, autostart: false, files: [("small", small)], scene)
-}
-
-fn printed(text: Str) -> CommandResult { CommandResult { stdout: "{text}\n" } }
-
-fn refused(exit_code: u8, message: Str) -> CommandResult {
-  CommandResult { exit_code, stderr: "connections: {message}\n" }
-}
 
 test "departures lists each route, from a file or standard input" with scenarios {
   expected = """
@@ -113,31 +89,6 @@ test "expand lists each departure on the card" with scenarios {
   with_tool(() => {
     expect run_command("expand small -w 12") == printed(expected)
     expect run_command("expand small -w 11").stdout.contains("\nNo bus meets that waiting limit.\n")
-  })
-}
-
-test "--from and --to choose connections, whatever their case" with scenarios {
-  command = each("cards", "expand", "cycles")
-  both = small + "\nconnect Ferry -> Bus\nride 20\nwalk 4\nmargin 3"
-  with_tool(() => {
-    there = run_command("{command} - --from bus", input: both)
-    back = run_command("{command} - --to BUS", input: both)
-    expect there == run_command("{command} small")
-    expect back.stdout.starts_with("Ferry to Bus\n")
-    expect run_command("{command} -", input: both).stdout == "{there.stdout}\n{back.stdout}"
-    expect run_command("{command} - --from Bus --to Bus", input: both)
-      == refused(2, "no such connection. - has: Bus to Ferry; Ferry to Bus")
-    expect run_command("{command} -", input: "") == refused(1, "- has no `connect` line")
-  })
-}
-
-test "--from and --to find a route by its name as the file spaces it" with scenarios {
-  name = "Night{each("  ", "\t", "\u{a0}", "\u{202f}", "\u{3000}")}Line"
-  (option, route) = each(("--from", "Bus"), ("--to", "Ferry"))
-  input = small.replace(route, name)
-  with_tool(() => {
-    chosen = run_command("cards - {option} '{name}'", input: input)
-    expect chosen == run_command("cards -", input: input) and chosen.exit_code == 0
   })
 }
 
@@ -420,263 +371,6 @@ test "cards gives an hourly rule, and not a shorter one with an exception each h
   })
 }
 
-const harbour = """
-  route Bus 12
-    vehicle bus
-    first 6:00
-    every 20 until 9:00
-    every 10 until 16:00
-    every 15 until 19:00
-    every 30 until 23:30
-  route Harbour Ferry
-    vehicle ferry
-    first 6:35
-    every 30 until 12:05
-    then 13:05
-    every 30 until 19:05
-    every 60 until 22:05
-    then 23:15
-  connect Bus 12 -> Harbour Ferry
-    ride 14
-    walk 4
-    margin 2
-  """
-
-const coast = """
-  route Coast Train
-    vehicle train
-    first 6:12
-    every 40 until 24:15
-  connect Bus 12 -> Coast Train
-    ride 8
-    walk 2
-    margin 2
-  """
-
-test "--hours keeps the rules that fall in them, and the day's last connection" with scenarios {
-  expected = """
-    Bus 12 to Harbour Ferry
-    =======================
-    This card is for leaving at or after 16:00 and before 23:00.
-    Wait at most 10 minutes (ride 14, walk 4, safety margin 2).
-
-    * Take the 16:15 or every second bus after it, up to the 18:45.
-        This repeats every 30 minutes: leave at :15 or :45 past the hour.
-
-    Last connection: the 22:30 bus, for the 23:15 ferry. You wait 27
-    minutes, which is over the limit.
-    """
-
-  with_tool(() => {
-    expect run_command("cards - --hours 16:00-23:00", input: harbour) == printed(expected)
-  })
-}
-
-test "--hours starts a rule on its first good bus in them" with scenarios {
-  expected = """
-    Bus 12 to Harbour Ferry
-    =======================
-    This card is for leaving at or after 10:10 and before 0:00 (next day).
-    Wait at most 10 minutes (ride 14, walk 4, safety margin 2).
-
-    * Take the 10:10 or every third bus after it, up to the 15:40.
-        This repeats every 30 minutes: leave at :10 or :40 past the hour.
-        Exception: don't take the 12:10. You'd wait 37 minutes for the 13:05
-        ferry.
-    * Take the 16:15 or every second bus after it, up to the 18:45.
-        This repeats every 30 minutes: leave at :15 or :45 past the hour.
-
-    Last connection: the 22:30 bus, for the 23:15 ferry. You wait 27
-    minutes, which is over the limit.
-    """
-
-  with_tool(() => {
-    expect run_command("cards - --hours 10:10-24:00", input: harbour) == printed(expected)
-  })
-}
-
-test "expand --hours lists just their rows, and just their periods" with scenarios {
-  input = "{harbour}\nride 22 from 7:00 until 9:30\nride 22 from 16:00 until 18:30"
-  expected = """
-    Bus 12 to Harbour Ferry
-    =======================
-    This card is for leaving at or after 17:01 and before 23:00.
-    Wait at most 10 minutes (ride 14, walk 4, safety margin 2).
-    From the 16:00 to the 18:15 bus, the ride takes 22 minutes.
-
-    Bus 12  Get off  End of walk  Harbour Ferry  Wait
-     17:30    17:52        17:56          18:05     9
-     18:00    18:22        18:26          18:35     9
-     18:45    18:59        19:03          19:05     2
-
-    Last connection: the 22:30 bus, for the 23:15 ferry. You wait 27
-    minutes, which is over the limit.
-    """
-
-  with_tool(() => {
-    expect run_command("expand - --hours 17:01-23:00", input: input) == printed(expected)
-  })
-}
-
-test "--hours applies to each card, even if nothing in them meets the limit" with scenarios {
-  expected = """
-    Bus 12 to Harbour Ferry
-    =======================
-    This card is for leaving at or after 19:00 and before 23:45.
-    Wait at most 10 minutes (ride 14, walk 4, safety margin 2).
-
-    No bus meets that waiting limit.
-
-    Last connection: the 22:30 bus, for the 23:15 ferry. You wait 27
-    minutes, which is over the limit.
-
-    Bus 12 to Coast Train
-    =====================
-    This card is for leaving at or after 19:00 and before 23:45.
-    Wait at most 10 minutes (ride 8, walk 2, safety margin 2).
-
-    * Take the 20:00 or the 22:00.
-
-    Last connection: the 23:30 bus, for the 0:12 (next day) train. You wait
-    32 minutes, which is over the limit.
-    """
-
-  with_tool(() => {
-    expect run_command("cards - --hours 19:00-23:45", input: "{harbour}\n{coast}")
-      == printed(expected)
-  })
-}
-
-test "--hours works together with --to and --max-wait" with scenarios {
-  expected = """
-    Bus 12 to Harbour Ferry
-    =======================
-    This card is for leaving at or after 21:00 and before 23:00.
-    Wait at most 30 minutes (ride 14, walk 4, safety margin 2).
-
-    * Take the 21:30 or the 22:30.
-
-    Last connection: the 22:30 bus, for the 23:15 ferry. You wait 27
-    minutes.
-    """
-
-  with_tool(() => {
-    expect run_command(
-      "cards - --to 'harbour ferry' --max-wait 30 --hours 21:00-23:00",
-      input: "{harbour}\n{coast}",
-    ) == printed(expected)
-  })
-}
-
-test "hours in which nothing leaves aren't an error" with scenarios {
-  with_tool(() => {
-    result = run_command("{each("cards", "expand")} small -w 12 --from bus --hours 3:00-4:00")
-    expect result.exit_code == 0 and result.stdout.contains("\nNo bus leaves in those hours.\n")
-  })
-}
-
-test "such hours get a hint if a night bus is in them by the watch" with scenarios {
-  input = timetable_text(
-    "first 22:00; every 30 until 25:30",
-    "first 22:20; every 30 until 25:50",
-    "ride 10; walk 3; margin 2",
-  )
-  hinted = """
-    Bus to Ferry
-    ============
-    This card is for leaving at or after 0:00 and before 2:00.
-    Wait at most 10 minutes (ride 10, walk 3, safety margin 2).
-
-    No bus leaves in those hours. Write times past midnight as 24:00 or
-    later.
-
-    Last connection: the 1:30 (next day) bus, for the 1:50 (next day) ferry.
-    You wait 7 minutes.
-    """
-
-  plain = """
-    Bus to Ferry
-    ============
-    This card is for leaving at or after 1:31 and before 22:00.
-    Wait at most 10 minutes (ride 10, walk 3, safety margin 2).
-
-    No bus leaves in those hours.
-
-    Last connection: the 1:30 (next day) bus, for the 1:50 (next day) ferry.
-    You wait 7 minutes.
-    """
-
-  command = each("cards", "expand")
-  with_tool(() => {
-    expect run_command("{command} - --hours 0:00-2:00", input: input) == printed(hinted)
-    expect run_command("{command} - --hours 1:31-22:00", input: input) == printed(plain)
-  })
-}
-
-test "such hours name the route's own vehicle, and blame no limit" with scenarios {
-  with_tool(() => {
-    expect run_command("cards - -w 0 --hours 3:00-4:00", input: small.replace("bus", "tram")).stdout
-      .contains("\n\nNo tram leaves in those hours.\n\n")
-  })
-}
-
-test "bad hours exit with 2, and the message names --hours" with scenarios {
-  command = each("cards", "expand")
-  hours = each("22:00-0:30", "7:00", "7:00-7:00", "7:00-48:00", "'7:00 - 9:30'", "-9:30", "''", "")
-  with_tool(() => {
-    result = run_command("{command} - --hours {hours}", input: harbour)
-    expect result.exit_code == 2 and result.stdout == "" and result.stderr.contains("--hours")
-  })
-}
-
-test "hours with unquoted spaces get the same message, and a second file doesn't" with scenarios {
-  hours =
-    each("--hours 7:00 - 9:30", "--hours 7:00 -9:30", "--hours 7:00- 9:30", "--hours=7:00 9:30")
-  with_tool(() => {
-    expect run_command("cards small {hours}") == run_command("cards small --hours 7:00")
-    expect run_command("expand {hours} small") == run_command("expand small --hours 7:00")
-    expect run_command("cards small other --hours 7:00-9:30").stderr.contains("too many arguments")
-  })
-}
-
-test "only cards and expand take --hours, and their help says so" with scenarios {
-  with_tool(() => {
-    result = run_command("{each("cycles", "departures")} - --hours 7:00-9:30", input: harbour)
-    expect result.exit_code == 2 and result.stdout == ""
-    expect run_command("{each("cards", "expand")} --help").stdout.contains("--hours TIME-TIME")
-  })
-}
-
-test "an option that's given twice exits with 2, and the message names it" with scenarios {
-  command = each("cards", "expand")
-  (options, name) = each(
-    ("--hours 7:00-9:30 --hours 16:00-18:00", "--hours"),
-    ("--hours=9:00-10:00 --to Ferry --hours 9:00-10:00", "--hours"),
-    ("--hours x --hours 16:00-18:00", "--hours"),
-    ("--max-wait 5 --max-wait 5", "--max-wait"),
-    ("--max-wait 5 -w 12", "--max-wait"),
-    ("-w5 --max-wait=12", "--max-wait"),
-    ("-w 5 -w 5", "--max-wait"),
-    ("--from Bus --from Bus", "--from"),
-    ("--to Tram --to Ferry", "--to"),
-  )
-
-  with_tool(() => {
-    result = run_command("{command} small {options}")
-    expect result.exit_code == 2 and result.stdout == ""
-    expect result.stderr.contains("{name} was given twice")
-  })
-}
-
-test "cycles refuses a repeated option too" with scenarios {
-  (name, route) = each(("--from", "Bus"), ("--to", "Ferry"))
-  with_tool(() => {
-    result = run_command("cycles small {name} {route} {name} {route}")
-    expect result.exit_code == 2 and result.stdout == ""
-    expect result.stderr.contains("{name} was given twice")
-  })
-}
-
 test "departures shows a change of interval between two departures, and a time past midnight"
     with scenarios {
   input = """
@@ -827,23 +521,5 @@ test "a part of the day that would lose its service is refused with its line" wi
     + "(end that part on its last departure, and begin this one with `then`)"
   with_tool(() => {
     expect run_command("cards -", input: input) == refused(1, message)
-  })
-}
-
-test "hours with unquoted spaces are blamed, whatever else is wrong with the values"
-    with scenarios {
-  message = "--hours must be an earlier and a later time from 0:00 to 47:59, with no spaces, "
-    + "as in 7:00-9:30 or 22:00-24:30 (see --help)"
-  with_tool(() => {
-    expect run_command("cards small {each("", "-w soon ")}--hours 7:00 - 9:30")
-      == refused(2, message)
-  })
-}
-
-test "a route that no connection leaves from exits with 2, and the message lists them"
-    with scenarios {
-  with_tool(() => {
-    expect run_command("expand small --from Tram")
-      == refused(2, "no such connection. small has: Bus to Ferry")
   })
 }
