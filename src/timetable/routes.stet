@@ -75,5 +75,5 @@ fn Line.part_after(self, earlier: Time) -> Part {
 
   words = @value.words().list()
   [minutes, "until", time] = words else fail @mistake("expected `every MINUTES until TIME`")
-  Part { interval: @interval(minutes), until: @time_after(earlier, time) }
+  Part { interval: @minutes(minutes, least: 1), until: @time_after(earlier, time) }
 }

@@ -14,22 +14,12 @@ fn Line.time_after(self, earlier: Time, word: Str) -> Time {
   time
 }
 
-fn Line.interval(self, word: Str) -> Interval {
-  if word.parse_digits(10) is some(minutes) and Interval.of(minutes) is some(interval) {
-    return interval
-  }
-
-  fail @mistake("expected minutes from 1 to {clock.last_minute}, but found `{word}`")
+fn Line.minutes(self, word: Str, least: Minutes = 0) -> Minutes {
+  number = word.parse_digits(10) else fail @not_minutes(word, least)
+  if not (least <= number <= clock.last_minute) { fail @not_minutes(word, least) }
+  number
 }
 
-fn Line.minutes(self, word: Str) -> Minutes {
-  if word.parse_digits(10) is some(number) and Minutes.of(number) is some(minutes) {
-    return minutes
-  }
-
-  fail @not_minutes(word)
-}
-
-fn Line.not_minutes(self, found: Str) -> Mistake {
-  @mistake("expected minutes from 0 to {clock.last_minute}, but found `{found}`")
+fn Line.not_minutes(self, found: Str, least: Minutes = 0) -> Mistake {
+  @mistake("expected minutes from {least} to {clock.last_minute}, but found `{found}`")
 }
