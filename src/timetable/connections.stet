@@ -11,16 +11,22 @@ fn Section.transfer(self, routes: Map<Text, Route>) -> Transfer {
   feeder = @heading.route_named(from.trim(), routes)
   onward = @heading.route_named(to.trim(), routes)
   periods = @periods(feeder)
-  plain = Section { heading: @heading, lines: @lines.filter(line => not line.is_period()) }
-  if not periods.is_empty() and plain.single("ride") is none {
-    fail @heading.mistake("a `ride` line is missing below this one (a period doesn't replace it)")
-  }
 
   // None of these has a default, so that a forgotten line can't shorten anyone's transfer.
-  ride = plain.required_minutes("ride")
-  walk = plain.required_minutes("walk")
-  margin = plain.required_minutes("margin")
+  ride = @plain_ride()
+  walk = @required_minutes("walk")
+  margin = @required_minutes("margin")
   Transfer(feeder, onward, ride, periods, walk, margin)
+}
+
+fn Section.plain_ride(self) -> Minutes {
+  rides = @lines.filter(line => line.keyword == "ride")
+  line = at_most_one(rides.filter(ride => not ride.is_period())) else fail @missing(
+    "ride",
+    hint: if rides.is_empty() { "" } else { " (a period doesn't replace it)" },
+  )
+
+  line.minutes(line.value)
 }
 
 fn Section.required_minutes(self, keyword: Str) -> Minutes {

@@ -89,11 +89,16 @@ fn Section.single(self, keyword: Str) -> Line? {
 
   claim if succeeds and result is some(line) { line.keyword == keyword and @lines.has(line) }
 
-  lines = @lines.filter(line => line.keyword == keyword)
-  if lines.get(1) is some(second) { fail second.mistake("`{keyword}` is given twice") }
+  at_most_one(@lines.filter(line => line.keyword == keyword))
+}
+
+fn at_most_one(lines: [Line]) -> Line? {
+  if lines.get(1) is some(second) { fail second.mistake("`{second.keyword}` is given twice") }
   lines.first()
 }
 
-fn Section.required(self, keyword: Str) -> Line {
-  @single(keyword) else fail @heading.mistake("a `{keyword}` line is missing below this one")
+fn Section.required(self, keyword: Str) -> Line { @single(keyword) else fail @missing(keyword) }
+
+fn Section.missing(self, keyword: Str, hint: Str = "") -> Mistake {
+  @heading.mistake("a `{keyword}` line is missing below this one{hint}")
 }
