@@ -1,6 +1,8 @@
 // Reads a connection's periods, in which the ride isn't the plain one.
 part of timetable
 
+type WrittenPeriod { line_number: Int, period: Period }
+
 fn Section.periods(self, feeder: Route) -> List<Period> {
   claim if succeeds {
     @gives_periods(result) and are_sound(result, feeder.schedule.departures)
@@ -8,12 +10,11 @@ fn Section.periods(self, feeder: Route) -> List<Period> {
 
   claim if succeeds { are_clear_at_night(result, feeder.schedule.departures) }
 
-  lines = @lines.filter(line => line.is_period())
-  var found = List<Period>()
-  for line in lines {
+  var written = List<WrittenPeriod>()
+  for line in @lines.filter(line => line.is_period()) {
     period = line.period()
-    if found.find_where(other => other.hours.overlaps(period.hours)) is some(above) {
-      fail line.mistake("this period overlaps the one on line {lines[above].number}")
+    if written.first_where(other => other.period.hours.overlaps(period.hours)) is some(above) {
+      fail line.mistake("this period overlaps the one on line {above.line_number}")
     }
 
     if not feeder.schedule.departures.any(leaves => period.hours.has(leaves)) {
@@ -22,29 +23,28 @@ fn Section.periods(self, feeder: Route) -> List<Period> {
       )
     }
 
-    found.push(period)
+    written.push(WrittenPeriod { line_number: line.number, period })
   }
 
   // This waits for all the periods, since any of them may be the one that has a night departure.
-  refuse_unclear_nights(lines, found, feeder)
-  found
+  refuse_unclear_nights(written, feeder)
+  written.map(entry => entry.period)
 }
 
 // If a period has a night departure only by the watch, nothing says which ride was meant for it.
-fn refuse_unclear_nights(lines: [Line], periods: [Period], feeder: Route) {
-  proved require lines.size == periods.size
-
-  claim if succeeds { are_clear_at_night(periods, feeder.schedule.departures) }
+fn refuse_unclear_nights(written: [WrittenPeriod], feeder: Route) {
+  claim if succeeds {
+    are_clear_at_night(written.map(entry => entry.period), feeder.schedule.departures)
+  }
 
   left_out = feeder.schedule.night_departures()
-    .filter(leaves => not periods.any(period => period.hours.has(leaves)))
-  for at, period in periods {
-    if left_out.first_where(time => period.hours.has(clock.watch_time(time))) is some(leaves) {
-      fail lines[at].mistake(
-        "{feeder.name} leaves at {clock.show(leaves)}, which isn't in this period or any other "
-          + "(write times past midnight as 24:00 or later, or begin this period at its first departure)"
-      )
-    }
+    .filter(leaves => not written.any(entry => entry.period.hours.has(leaves)))
+  for WrittenPeriod { line_number, period } in written {
+    leaves = left_out.first_where(time => period.hours.has(clock.watch_time(time))) else continue
+    message =
+      "{feeder.name} leaves at {clock.show(leaves)}, which isn't in this period or any other "
+        + "(write times past midnight as 24:00 or later, or begin this period at its first departure)"
+    fail Mistake { line: line_number, message }
   }
 }
 
