@@ -3,7 +3,7 @@ part timetable/lines, timetable/values, timetable/routes
 part timetable/connections, timetable/periods, timetable/meaning
 
 import unicode
-import ./clock { Hours, Minutes, Time }
+import ./clock { Hours, Interval, Minutes, Time }
 import ./schedule { Part, Route, Schedule, Spell }
 import ./transfer { Period, Transfer, are_sound }
 

@@ -1,6 +1,12 @@
 // Reads a `route` section.
 part of timetable
 
+// What a route's `first`, `every` and `then` lines say.
+type Service { spells: List<Spell>, parts: List<WrittenPart> }
+
+// An `every` line, with the hours that it's for.
+type WrittenPart { line_number: Int, interval: Interval, hours: Hours }
+
 fn Section.route(self) -> Route {
   claim if succeeds { @gives_route(result) }
 
@@ -14,43 +20,20 @@ fn Section.route(self) -> Route {
     fail line.mistake("expected a word such as bus or ferry")
   }
 
-  route = Route { name, vehicle: vehicle?.value else "departure", schedule: Schedule(@spells()) }
-  @refuse_lost_parts(route.schedule.departures)
-  route
+  service = @service()
+  schedule = Schedule(service.spells)
+  refuse_lost_parts(service.parts, schedule.departures)
+  Route { name, vehicle: vehicle?.value else "departure", schedule }
 }
 
-// A long interval can reach right past the next part of the day, whose service would then vanish.
-fn Section.refuse_lost_parts(self, departures: [Time]) {
-  claim if succeeds { @is_served_by(departures) }
-
-  timed = @lines.filter(line => line.keyword != "vehicle")
-  var from: Time = 0
-  for at, line in timed {
-    invariant at == 0 or timed[at - 1].ends() == from
-
-    if line.keyword != "every" {
-      from = line.time(line.value)
-      continue
-    }
-
-    part = line.part_after(from)
-    if from + part.interval <= part.until
-        and not departures.any(time => from <= time < part.until) {
-      fail line.mistake(
-        "nothing would leave from {clock.show(from)} to {clock.show(part.until)}, because of the "
-          + "interval before it (end that part on its last departure, and begin this one with `then`)"
-      )
-    }
-
-    from = part.until
+fn Section.service(self) -> Service {
+  claim if succeeds {
+    @gives_spells(result.spells) and schedule.are_in_order(result.spells)
   }
-}
-
-fn Section.spells(self) -> List<Spell> {
-  claim if succeeds { @gives_spells(result) and schedule.are_in_order(result) }
 
   first = @required("first")
   var spells: List<Spell> = [Spell { first: first.time(first.value) }]
+  var parts = List<WrittenPart>()
   for at, line in @lines {
     invariant spells.size > 0 and schedule.are_in_order(spells)
     invariant spells.flat_map(spell => steps_of(spell))
@@ -60,14 +43,30 @@ fn Section.spells(self) -> List<Spell> {
     if line.number < first.number { fail line.mistake("`first` has to come before this line") }
 
     edit spell = spells[spells.size - 1]
+    from = spell.end()
     if line.keyword == "then" {
-      spells.push(Spell { first: line.time_after(spell.end(), line.value) })
+      spells.push(Spell { first: line.time_after(from, line.value) })
     } else {
-      spell.parts.push(line.part_after(spell.end()))
+      part = line.part_after(from)
+      spell.parts.push(part)
+      hours = Hours { from, until: part.until }
+      parts.push(WrittenPart { line_number: line.number, interval: part.interval, hours })
     }
   }
 
-  spells
+  Service { spells, parts }
+}
+
+// A long interval can reach right past the next part of the day, whose service would then vanish.
+fn refuse_lost_parts(parts: [WrittenPart], departures: [Time]) {
+  for WrittenPart { line_number, interval, hours } in parts {
+    if hours.from + interval <= hours.until and not departures.any(time => hours.has(time)) {
+      message = "nothing would leave from {clock.show(hours.from)} to {clock.show(hours.until)}, "
+        + "because of the interval before it "
+        + "(end that part on its last departure, and begin this one with `then`)"
+      fail Mistake { line: line_number, message }
+    }
+  }
 }
 
 fn Line.part_after(self, earlier: Time) -> Part {
