@@ -57,7 +57,7 @@ fn repeat_of(card: Card, rule: Rule) -> Repeat? {
   if rule.pattern.size == 1 { return none }
   Repeat {
     named: rule.named().map(at => card.leaves(at)),
-    is_avoided: rule.is_told_by_gaps(),
+    is_avoided: rule.is_told_by_avoiding(),
     stride: rule.pattern.size,
     minutes: card.cycle_minutes(rule),
     hour_marks: card.hour_marks(rule),

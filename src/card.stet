@@ -16,10 +16,12 @@ pub fn Rule.covers(self, at: Size) -> Bool {
   @spans(at) and @pattern[(at - @first) % @pattern.size]
 }
 
-// Whether it's shorter to say which departures of the pattern to avoid than which to take.
-pub fn Rule.is_told_by_gaps(self) -> Bool {
-  gaps = @pattern.count(is_taken => not is_taken)
-  gaps > 0 and @pattern.size - gaps > gaps + 1
+// Whether it's shorter to say "any bus" and which departures of the pattern to avoid, than which to
+// take. "Any bus" is as much to remember as one departure.
+pub fn Rule.is_told_by_avoiding(self) -> Bool {
+  avoided = @pattern.count(is_taken => not is_taken)
+  taken = @pattern.size - avoided
+  avoided > 0 and avoided + 1 < taken
 }
 
 // Returns the departures of the first cycle that a passenger is told to take, or else to avoid.
@@ -29,12 +31,12 @@ pub fn Rule.named(self) -> List<Size> {
   claim every at in result { @first <= at < @first + @pattern.size }
   claim if @pattern[0] { result.size > 0 }
 
-  by_gaps = @is_told_by_gaps()
+  is_avoiding = @is_told_by_avoiding()
   var positions = List<Size>()
   for offset, is_taken in @pattern {
-    invariant positions.size == @pattern[..offset].count(mark => mark != by_gaps)
+    invariant positions.size == @pattern[..offset].count(mark => mark != is_avoiding)
 
-    if is_taken != by_gaps { positions.push(@first + offset) }
+    if is_taken != is_avoiding { positions.push(@first + offset) }
   }
 
   positions
@@ -219,7 +221,7 @@ pub fn Card.hour_marks(self, rule: Rule) -> List<Int> {
   claim every minute in result {
     any time in @request.transfer.feeder.schedule.departures[rule.first..rule.last + 1] {
       time % 60 == minute
-        and @request.transfer.meets_limit(time, @request.max_wait) != rule.is_told_by_gaps()
+        and @request.transfer.meets_limit(time, @request.max_wait) != rule.is_told_by_avoiding()
     }
   }
 
@@ -239,6 +241,6 @@ fn Card.is_ever_right(self, rule: Rule, minute: Int) -> Bool {
 
   @request.departures()[rule.first..rule.last + 1].any(
     time => time % 60 == minute
-      and @request.transfer.is_good(time, @request.max_wait) != rule.is_told_by_gaps()
+      and @request.transfer.is_good(time, @request.max_wait) != rule.is_told_by_avoiding()
   )
 }

@@ -2,7 +2,7 @@
 // card longer, but not wrong, since `Card.new` adds whatever exceptions the rules need.
 import ./card { Card, Rule }
 import ./clock { Interval, Time }
-import ./cycle
+import ./cycle { Stride }
 import ./request { Request }
 
 // How hard each thing is to remember. With these, three departures in a pattern make a rule, and
@@ -76,7 +76,7 @@ fn gaps(departures: [Time]) -> List<Interval> {
 }
 
 // Returns the cycles, in departures, that this feeder gap makes with the onward route, and an hour.
-fn strides(feeder_gap: Interval, onward_gaps: Set<Interval>) -> List<Interval> {
+fn strides(feeder_gap: Interval, onward_gaps: Set<Interval>) -> List<Stride> {
   var found =
     Set.of(onward_gaps.map(onward_gap => cycle.length(feeder_gap, onward_gap))).keys().sorted()
 
@@ -88,7 +88,7 @@ fn strides(feeder_gap: Interval, onward_gaps: Set<Interval>) -> List<Interval> {
 
 // Tries repeating the `stride` departures from `first`, up to each later one, and keeps the result
 // in `plans[first]` if it's easier than what's there.
-fn try_rules(edit plans: List<Plan>, good: [Bool], first: Size, stride: Interval) {
+fn try_rules(edit plans: List<Plan>, good: [Bool], first: Size, stride: Stride) {
   proved require first < good.size < plans.size and good[first]
   proved require every plan in plans { 0 <= plan.effort <= time_effort * plans.size }
 
@@ -100,7 +100,8 @@ fn try_rules(edit plans: List<Plan>, good: [Bool], first: Size, stride: Interval
   pattern = shortest_cycle(good[first..first + stride])
   rule = Rule { first, last: good.size - 1, pattern }
   named = rule.named()
-  var effort = rule_effort + time_effort * (named.size + if rule.is_told_by_gaps() { 1 } else { 0 })
+  var effort =
+    rule_effort + time_effort * (named.size + if rule.is_told_by_avoiding() { 1 } else { 0 })
 
   // It's only a pattern if each departure that it names comes round again.
   var earliest_last = first
@@ -125,7 +126,7 @@ fn try_rules(edit plans: List<Plan>, good: [Bool], first: Size, stride: Interval
 }
 
 // Returns the first departure, a whole number of cycles after `at`, that's as good or bad as it is.
-fn next_repeat(good: [Bool], at: Size, stride: Interval) -> Size? {
+fn next_repeat(good: [Bool], at: Size, stride: Stride) -> Size? {
   proved require at < good.size
 
   for later in at + stride..good.size by stride {

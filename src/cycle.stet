@@ -5,12 +5,15 @@ import ./clock { Interval, Minutes, Time }
 import ./schedule { Run, Schedule, are_even }
 import ./transfer { Transfer, Trip }
 
+// The length of a cycle in departures, and not in minutes. At most one leaves each minute.
+pub type Stride = Int where 1 <= it <= clock.last_minute
+
 // Returns how many feeder departures go by before the two routes are in the same step again.
-pub fn length(feeder: Interval, onward: Interval) -> Interval {
+pub fn length(feeder: Interval, onward: Interval) -> Stride {
   claim (result * feeder) % onward == 0
   claim every sooner in 1..result { (sooner * feeder) % onward != 0 }
 
-  var count: Interval = 1
+  var count: Stride = 1
   while (count * feeder) % onward != 0 {
     invariant count <= onward
     invariant every sooner in 1..count { (sooner * feeder) % onward != 0 }
@@ -53,7 +56,7 @@ pub spec fn Stretch.is_true_of(self, transfer: Transfer) -> Bool {
 
 // Departures are `gap` minutes apart, and two have the same wait just when they're a whole number
 // of cycles apart.
-pub spec fn Stretch.has_cycle(self, count: Interval, gap: Interval) -> Bool {
+pub spec fn Stretch.has_cycle(self, count: Stride, gap: Interval) -> Bool {
   opaque
   @waits.size == @departures.size and every j in 0..@departures.size {
     every i in 0..j {
