@@ -22,22 +22,63 @@ pub fn card_for(take request: Request) -> Card {
   Card(request, rules)
 }
 
-// Plans backward from the end of the hours, so that each plan can build on the later ones.
 fn easiest_rules(request: Request) -> List<Rule> {
-  // Departures after the hours are cut off, so that they can't shape a pattern. Those before the
-  // hours only keep the others in their positions, since a rule looks ahead from a good departure.
-  all = request.departures()
-  latest = all.find_last_where(leaves => request.asks_about(leaves)) else return []
-  departures = all[..latest + 1]
+  departures = departures_to_plan(request)
   good = departures.map(leaves => request.should_take(leaves))
   feeder_gaps = gaps(departures)
-  onward_gaps = Set.of(gaps(request.transfer.onward.schedule.departures))
-  strides_by_gap = Map.of(Set.of(feeder_gaps).keys(), gap => (gap, strides(gap, onward_gaps)))
+  onward_gaps = gaps(request.transfer.onward.schedule.departures)
+  rules_in(easiest_plans(good, feeder_gaps, strides_by_gap(feeder_gaps, onward_gaps)))
+}
+
+// Departures after the hours are cut off, so that they can't shape a pattern. Those before the
+// hours only keep the others in their positions, since a rule looks ahead from a good departure.
+fn departures_to_plan(request: Request) -> [Time] {
+  all = request.departures()
+  latest = all.find_last_where(leaves => request.asks_about(leaves)) else return all[..0]
+  all[..latest + 1]
+}
+
+// Returns the minutes from each departure to the next.
+fn gaps(departures: [Time]) -> List<Interval> {
+  proved require every i in 1..departures.size { departures[i - 1] < departures[i] }
+
+  var found = List<Interval>()
+  for at in 1..departures.size { found.push(departures[at] - departures[at - 1]) }
+  found
+}
+
+// Returns the strides that are worth trying where the feeder has each of its gaps.
+fn strides_by_gap(feeder_gaps: [Interval], onward_gaps: [Interval]) -> Map<Interval, List<Stride>> {
+  different = Set.of(onward_gaps)
+  Map.of(Set.of(feeder_gaps).keys(), gap => (gap, strides_for(gap, different)))
+}
+
+// Returns the cycles that this feeder gap makes with the onward route, and with an hour.
+fn strides_for(feeder_gap: Interval, onward_gaps: Set<Interval>) -> List<Stride> {
+  var found =
+    Set.of(onward_gaps.map(onward_gap => cycle.length(feeder_gap, onward_gap))).keys().sorted()
+
+  // An onward route can be the same each hour without any of its gaps showing it. The hour comes
+  // last, so that it loses a tie to a cycle that the routes really make.
+  if 60 % feeder_gap == 0 { found.push_unique(60 / feeder_gap) }
+  found
+}
+
+// Returns a plan for each departure, and an empty one for the end. It works backward, so that each
+// plan can build on the later ones.
+fn easiest_plans(
+  good: [Bool],
+  feeder_gaps: [Interval],
+  strides: Map<Interval, List<Stride>>,
+) -> List<Plan> {
+  proved require feeder_gaps.size == max(good.size - 1, 0)
+  proved require every gap in feeder_gaps { strides.has(gap) }
 
   var plans = List.filled(good.size + 1, Plan {})
   for first in reverse 0..good.size {
     invariant every plan in plans { 0 <= plan.effort <= time_effort * (good.size - first) }
 
+    // With no rule, a good departure is listed by itself.
     plans[first].effort = plans[first + 1].effort + if good[first] { time_effort } else { 0 }
     if not good[first] { continue }
     gap = feeder_gaps.get(first) else continue
@@ -45,17 +86,29 @@ fn easiest_rules(request: Request) -> List<Rule> {
     // "Any bus" can run on through a change of frequency. A rule that counts buses mustn't, or
     // counting them and going by the clock would disagree.
     try_rules(edit plans, good, first, 1)
-    last_even =
-      first + (feeder_gaps[first..].find_where(other => other != gap) else feeder_gaps.size - first)
-    for stride in strides_by_gap[gap] {
+    last_even = last_evenly_spaced(feeder_gaps, first)
+    for stride in strides[gap] {
       invariant every plan in plans { 0 <= plan.effort <= time_effort * (good.size - first) }
 
       try_rules(edit plans, good[..last_even + 1], first, stride)
     }
   }
 
+  plans
+}
+
+// Returns the last departure up to which the feeder keeps the gap that it has after `first`.
+fn last_evenly_spaced(feeder_gaps: [Interval], first: Size) -> Size {
+  proved require first < feeder_gaps.size
+
+  later = feeder_gaps[first..]
+  first + (later.find_where(gap => gap != later[0]) else later.size)
+}
+
+// Follows the plans from the first departure, going on from where each rule ends.
+fn rules_in(plans: [Plan]) -> List<Rule> {
   var rules = List<Rule>(), at = 0
-  while at < good.size {
+  while at < plans.size {
     if plans[at].rule is some(rule) {
       rules.push(rule)
       at = rule.last
@@ -65,25 +118,6 @@ fn easiest_rules(request: Request) -> List<Rule> {
   }
 
   rules
-}
-
-fn gaps(departures: [Time]) -> List<Interval> {
-  proved require every i in 1..departures.size { departures[i - 1] < departures[i] }
-
-  var found = List<Interval>()
-  for at in 1..departures.size { found.push(departures[at] - departures[at - 1]) }
-  found
-}
-
-// Returns the cycles, in departures, that this feeder gap makes with the onward route, and an hour.
-fn strides(feeder_gap: Interval, onward_gaps: Set<Interval>) -> List<Stride> {
-  var found =
-    Set.of(onward_gaps.map(onward_gap => cycle.length(feeder_gap, onward_gap))).keys().sorted()
-
-  // An onward route can be the same each hour without any of its gaps showing it. The hour comes
-  // last, so that it loses a tie to a cycle that the routes really make.
-  if 60 % feeder_gap == 0 { found.push_unique(60 / feeder_gap) }
-  found
 }
 
 // Tries repeating the `stride` departures from `first`, up to each later one, and keeps the result
@@ -100,8 +134,10 @@ fn try_rules(edit plans: List<Plan>, good: [Bool], first: Size, stride: Stride) 
   pattern = shortest_cycle(good[first..first + stride])
   rule = Rule { first, last: good.size - 1, pattern }
   named = rule.named()
-  var effort =
-    rule_effort + time_effort * (named.size + if rule.is_told_by_avoiding() { 1 } else { 0 })
+
+  // A rule that names departures to avoid also says "any bus", which is one more thing to remember.
+  to_remember = named.size + if rule.is_told_by_avoiding() { 1 } else { 0 }
+  var effort = rule_effort + time_effort * to_remember
 
   // It's only a pattern if each departure that it names comes round again.
   var earliest_last = first
@@ -109,6 +145,7 @@ fn try_rules(edit plans: List<Plan>, good: [Bool], first: Size, stride: Stride) 
     earliest_last = max(earliest_last, next_repeat(good, at, pattern.size) else return)
   }
 
+  // Each exception adds to the effort. The rule may end on any good departure that it covers.
   var easiest = plans[first].effort, easiest_last: Size? = none
   for at in first + pattern.size..good.size {
     if effort >= easiest { break }
