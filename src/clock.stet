@@ -54,11 +54,9 @@ pub Hours is Shown {
   fn text(self) -> Text { "{written(@from)}-{written(@until)}" }
 }
 
-pub const hours_form: Str = "must be an earlier and a later time from 0:00 to 47:59, "
-  + "with no spaces, as in 7:00-9:30 or 22:00-24:30"
-
 pub Hours is FromText {
-  misfit = hours_form
+  misfit = "must be an earlier and a later time from 0:00 to 47:59, "
+    + "with no spaces, as in 7:00-9:30 or 22:00-24:30"
 
   fn read(text: Str) -> Hours? {
     (start, some(end)) = text.cut('-') else return none

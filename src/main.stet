@@ -1,4 +1,4 @@
-// The command line. This is the only module that reads or prints anything.
+// Runs a command. This is the only module that reads a file or prints a page.
 must not panic
 
 import cli
@@ -6,39 +6,13 @@ import io
 import system
 import unicode
 import ./card { Card }
-import ./clock { Hours, Minutes }
+import ./command_line { CardOptions, Choice, Command }
 import ./condense
 import ./pages
 import ./reports
 import ./request { Request }
 import ./timetable { Timetable }
 import ./transfer { Transfer }
-
-// Turns a timetable into advice on connections that a passenger can remember.
-type Command =
-  | cards(file: cli.FileOrDash, CardOptions)   // print a card for each connection
-  | expand(file: cli.FileOrDash, CardOptions)  // list each departure that the cards recommend
-  | cycles(file: cli.FileOrDash, Choice)       // show how the waits repeat in each part of the day
-  | departures(file: cli.FileOrDash)           // list each route's departures
-
-data CardOptions {
-  max_wait: Minutes = 10,  // the longest wait to recommend, counting the safety margin
-  hours: Hours?,           // only departures in this part of the day, such as 7:00-9:30
-  choice: Choice,
-}
-
-data Choice {
-  from: Text?,  // only connections from this route
-  to: Text?,    // only connections to this route
-}
-
-Command is cli.Cli
-
-CardOptions is cli.Cli {
-  max_wait as "-w --max-wait MINUTES", hours as "--hours TIME-TIME"
-}
-
-Choice is cli.Cli { from as "--from ROUTE", to as "--to ROUTE" }
 
 type Failure { exit_code: u8, message: Text }
 
@@ -98,32 +72,8 @@ fn run(command: Command) {
   }
 }
 
-fn has_bad_hours() -> Bool {
-  args = Env.args()
-  for at, arg in args {
-    if arg == "--" { break }
-    if arg == "--hours" and args.get(at + 1) is some(value) and Hours.read(value) is none {
-      return true
-    }
-
-    if arg.strip_prefix("--hours=") is some(value) and Hours.read(value) is none { return true }
-  }
-
-  false
-}
-
 fn main() -> u8 {
-  command = cli.read<Command>("connections", reject_repeats: true) catch e {
-    // The shell splits `--hours 7:00 - 9:30`, and cli would blame FILE for the words left over.
-    if e.reason is :too_many and has_bad_hours() {
-      return cli.report(
-        cli.invalid("connections", "--hours {system.unquoted_line(clock.hours_form)}")
-      )
-    }
-
-    return cli.report(e)
-  }
-
+  command = command_line.read() catch e { return cli.report(e) }
   run(command) catch failure {
     return io.report(failure.exit_code, "connections: {system.unquoted_line(failure.message)}")
   }
