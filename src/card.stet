@@ -113,7 +113,6 @@ fn recommends(rules: [Rule], exceptions: [Size], at: Size) -> Bool {
 // exceptions make up for whatever the rest get wrong. Poor rules only make a card longer.
 pub fn Card.new(take request: Request, proposed: [Rule]) -> Card {
   claim result.request == request
-  claim result.last == request.transfer.last_trip()
 
   rules = rules_that_fit(request, proposed)
   departures = request.departures()

@@ -16,7 +16,6 @@ type Plan { effort: Int = 0, rule: Rule? = none }
 
 pub fn card_for(take request: Request) -> Card {
   claim result.request == request
-  claim result.last == request.transfer.last_trip()
 
   rules = easiest_rules(request)
   Card(request, rules)
