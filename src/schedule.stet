@@ -1,4 +1,5 @@
 // Works out a route's departures from its first departure and its intervals.
+// The spec functions say what the right answers are. Only claims and proofs use them.
 import ./clock { Interval, Time, minutes_per_day }
 
 // `vehicle` is what a card calls one departure, such as "bus" or "ferry".
@@ -26,7 +27,7 @@ pub type Schedule { pub readonly departures: List<Time>, pub readonly runs: List
     if are_even(@departures, i) { is_in_a_run(@runs, @departures[i - 2], @departures[i]) }
   }
 
-// The terms in which the rules are claimed. The code doesn't use them.
+// When the spell's last part ends, or its one departure if it has no parts.
 pub spec fn Spell.closes(self) -> Int {
   if @parts.size == 0 { @first } else { @parts[@parts.size - 1].until }
 }

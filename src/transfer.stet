@@ -1,4 +1,5 @@
 // Works out which onward departure a passenger catches, and how long they wait for it.
+// The spec functions say what the right answers are. Only claims and proofs use them.
 import ./clock { Hours, Minutes, Time }
 import ./schedule { Route }
 
@@ -48,19 +49,22 @@ pub data Trip { leaves: Time, catches: Time, wait: Minutes }
 
 pub fn Transfer.title(self) -> Text { "{@feeder.name} to {@onward.name}" }
 
-// The terms in which the rules are claimed. The code doesn't use them.
+// The ride of the period that the departure leaves in, or else the plain one.
 pub spec fn Transfer.ride_in_force(self, leaves: Int) -> Int {
   @periods.first_where(period => period.hours.from <= leaves < period.hours.until)?.ride else @ride
 }
 
+// The minutes from the end of the walk to an onward departure, which may have gone already.
 pub spec fn Transfer.time_to_spare(self, leaves: Int, catches: Int) -> Int {
   catches - (leaves + @ride_in_force(leaves) + @walk)
 }
 
+// Some onward departure leaves the margin, however long the wait.
 pub spec fn Transfer.is_workable(self, leaves: Int) -> Bool {
   any catches in @onward.schedule.departures { @time_to_spare(leaves, catches) >= @margin }
 }
 
+// Some onward departure leaves the margin, and is within the waiting limit.
 pub spec fn Transfer.meets_limit(self, leaves: Int, max_wait: Int) -> Bool {
   any catches in @onward.schedule.departures {
     @margin <= @time_to_spare(leaves, catches) <= max_wait
