@@ -22,7 +22,7 @@ pub fn card_for(take request: Request) -> Card {
 }
 
 fn easiest_rules(request: Request) -> List<Rule> {
-  departures = departures_to_plan(request)
+  departures = departures_to_plan(request) else return []
   good = departures.map(leaves => request.should_take(leaves))
   feeder_gaps = gaps(departures)
   onward_gaps = gaps(request.transfer.onward.schedule.departures)
@@ -31,9 +31,9 @@ fn easiest_rules(request: Request) -> List<Rule> {
 
 // Departures after the hours are cut off, so that they can't shape a pattern. Those before the
 // hours only keep the others in their positions, since a rule looks ahead from a good departure.
-fn departures_to_plan(request: Request) -> [Time] {
+fn departures_to_plan(request: Request) -> [Time]? {
   all = request.departures()
-  latest = all.find_last_where(leaves => request.asks_about(leaves)) else return all[..0]
+  latest = try all.find_last_where(leaves => request.asks_about(leaves))
   all[..latest + 1]
 }
 
@@ -70,7 +70,7 @@ fn easiest_plans(
   feeder_gaps: [Interval],
   strides: Map<Interval, List<Stride>>,
 ) -> List<Plan> {
-  proved require feeder_gaps.size == max(good.size - 1, 0)
+  proved require feeder_gaps.size + 1 == good.size
   proved require every gap in feeder_gaps { strides.has(gap) }
 
   var plans = List.filled(good.size + 1, Plan {})
@@ -100,8 +100,8 @@ fn easiest_plans(
 fn last_evenly_spaced(feeder_gaps: [Interval], first: Size) -> Size {
   proved require first < feeder_gaps.size
 
-  later = feeder_gaps[first..]
-  first + (later.find_where(gap => gap != later[0]) else later.size)
+  (gap, later) = (feeder_gaps[first], feeder_gaps[first..])
+  first + (later.find_where(other => other != gap) else later.size)
 }
 
 // Follows the plans from the first departure, going on from where each rule ends.
