@@ -88,6 +88,11 @@ fn Section.single(self, keyword: Str) -> Line? {
   }
 
   claim if succeeds and result is some(line) { line.keyword == keyword and @lines.has(line) }
+  claim if succeeds {
+    every j in 0..@lines.size {
+      every i in 0..j { @lines[i].keyword != keyword or @lines[j].keyword != keyword }
+    }
+  }
 
   at_most_one(@lines.filter(line => line.keyword == keyword))
 }

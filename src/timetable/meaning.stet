@@ -102,9 +102,22 @@ spec fn Section.gives_spells(self, spells: [Spell]) -> Bool {
   }
 }
 
+// Each `every` line is one of the parts, and its hours begin where the line above it ends.
+spec fn give_parts(timed: [Line], parts: [WrittenPart]) -> Bool {
+  every i in 1..timed.size {
+    if timed[i - 1].ends() is some(from) and timed[i].step() is :repeats(interval, until) {
+      any part in parts {
+        part.interval == interval and part.hours.from == from and part.hours.until == until
+      }
+    }
+  }
+}
+
+spec fn timed_lines(lines: [Line]) -> [Line] { lines.filter(line => line.keyword != "vehicle") }
+
 // Whenever a part of the day lasts as long as its own interval, something leaves in it.
 spec fn Section.is_served_by(self, departures: [Time]) -> Bool {
-  timed = @lines.filter(line => line.keyword != "vehicle")
+  timed = timed_lines(@lines)
   every i in 1..timed.size {
     if timed[i - 1].ends() is some(from)
         and timed[i].step() is :repeats(interval, until)

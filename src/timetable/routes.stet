@@ -27,22 +27,38 @@ fn Section.route(self) -> Route {
 }
 
 fn Section.service(self) -> Service {
+  proved require every line in @lines { line.keyword is "vehicle" | "first" | "every" | "then" }
+
   claim if succeeds {
     @gives_spells(result.spells) and schedule.are_in_order(result.spells)
   }
 
+  claim if succeeds { give_parts(timed_lines(@lines), result.parts) }
+
   first = @required("first")
-  var spells: List<Spell> = [Spell { first: first.time(first.value) }]
-  var parts = List<WrittenPart>()
+  start = first.time(first.value)
+  var spells = List<Spell>(), parts = List<WrittenPart>()
   for at, line in @lines {
-    invariant spells.size > 0 and schedule.are_in_order(spells)
+    invariant schedule.are_in_order(spells) and give_parts(timed_lines(@lines[..at]), parts)
+    invariant spells.is_empty() == every done in @lines[..at] { done.keyword != "first" }
+    invariant if spells.is_empty() {
+      every done in @lines[..at] { done.keyword == "vehicle" }
+    }
+
     invariant spells.flat_map(spell => steps_of(spell))
-      == [first.step()] + later_steps(@lines[..at])
+      == (if spells.is_empty() { [] } else { [first.step()] }) + later_steps(@lines[..at])
+    invariant if spells.last() is some(spell) {
+      timed_lines(@lines[..at]).last()?.ends() == spell.closes()
+    }
 
-    if line.keyword != "every" and line.keyword != "then" { continue }
-    if line.number < first.number { fail line.mistake("`first` has to come before this line") }
+    if line.keyword == "vehicle" { continue }
+    if line.keyword == "first" {
+      spells.push(Spell { first: start })
+      continue
+    }
 
-    edit spell = spells[spells.size - 1]
+    spec before = spells
+    edit spell = spells.last() else fail line.mistake("`first` has to come before this line")
     from = spell.end()
     if line.keyword == "then" {
       spells.push(Spell { first: line.time_after(from, line.value) })
@@ -52,6 +68,10 @@ fn Section.service(self) -> Service {
       hours = Hours { from, until: part.until }
       parts.push(WrittenPart { line_number: line.number, interval: part.interval, hours })
     }
+
+    prove spells.flat_map(each => steps_of(each))
+      == before.flat_map(each => steps_of(each)) + [line.step()]
+    prove later_steps(@lines[..at + 1]) == later_steps(@lines[..at]) + [line.step()]
   }
 
   Service { spells, parts }
@@ -59,6 +79,14 @@ fn Section.service(self) -> Service {
 
 // A long interval can reach right past the next part of the day, whose service would then vanish.
 fn refuse_lost_parts(parts: [WrittenPart], departures: [Time]) {
+  claim if succeeds {
+    every part in parts {
+      if part.hours.from + part.interval <= part.hours.until {
+        any time in departures { part.hours.from <= time < part.hours.until }
+      }
+    }
+  }
+
   for WrittenPart { line_number, interval, hours } in parts {
     if hours.from + interval <= hours.until and not departures.any(time => hours.has(time)) {
       message = "nothing would leave from {clock.show(hours.from)} to {clock.show(hours.until)}, "
