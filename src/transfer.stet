@@ -137,6 +137,8 @@ pub fn Transfer.trip(self, leaves: Time) -> Trip? {
     trip.leaves == leaves and @is_safe(trip) and @is_earliest(trip)
   }
 
+  claim if result is some(trip) { @is_true_wait(leaves, trip.wait) }
+
   at_stop = @at_stop(leaves)
   catches = try @onward.schedule.departures.first_where(time => time >= at_stop + @margin)
   Trip { leaves, catches, wait: catches - at_stop }
