@@ -21,11 +21,8 @@ fn Section.transfer(self, routes: Map<Text, Route>) -> Transfer {
 
 fn Section.plain_ride(self) -> Minutes {
   rides = @lines.filter(line => line.keyword == "ride")
-  line = at_most_one(rides.filter(ride => not ride.is_period())) else fail @missing(
-    "ride",
-    hint: if rides.is_empty() { "" } else { " (a period doesn't replace it)" },
-  )
-
+  hint = if rides.is_empty() { "" } else { " (a period doesn't replace it)" }
+  line = at_most_one(rides.filter(ride => not ride.is_period())) else fail @missing("ride", hint)
   line.minutes(line.value)
 }
 

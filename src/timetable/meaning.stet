@@ -113,6 +113,20 @@ spec fn give_parts(timed: [Line], parts: [WrittenPart]) -> Bool {
   }
 }
 
+// The spells and the parts are what these lines of a route say. There are none until its `first`.
+spec fn give_so_far(lines: [Line], first: Line, spells: [Spell], parts: [WrittenPart]) -> Bool {
+  start: [Step] = if spells.size == 0 { [] } else { [first.step()] }
+  schedule.are_in_order(spells)
+    and give_parts(timed_lines(lines), parts)
+    and spells.flat_map(spell => steps_of(spell)) == start + later_steps(lines)
+    and if spells.last() is some(spell) {
+      lines.any(line => line.keyword == "first")
+        and timed_lines(lines).last()?.ends() == spell.closes()
+    } else {
+      every line in lines { line.keyword == "vehicle" }
+    }
+}
+
 spec fn timed_lines(lines: [Line]) -> [Line] { lines.filter(line => line.keyword != "vehicle") }
 
 // Whenever a part of the day lasts as long as its own interval, something leaves in it.

@@ -41,9 +41,9 @@ fn refuse_unclear_nights(written: [WrittenPeriod], feeder: Route) {
     .filter(leaves => not written.any(entry => entry.period.hours.has(leaves)))
   for WrittenPeriod { line_number, period } in written {
     leaves = left_out.first_where(time => period.hours.has(clock.watch_time(time))) else continue
-    message =
-      "{feeder.name} leaves at {clock.show(leaves)}, which isn't in this period or any other "
-        + "(write times past midnight as 24:00 or later, or begin this period at its first departure)"
+    message = "{feeder.name} leaves at {clock.show(leaves)}, "
+      + "which isn't in this period or any other (write times past midnight as 24:00 or later, "
+      + "or begin this period at its first departure)"
     fail Mistake { line: line_number, message }
   }
 }

@@ -39,17 +39,7 @@ fn Section.service(self) -> Service {
   start = first.time(first.value)
   var spells = List<Spell>(), parts = List<WrittenPart>()
   for at, line in @lines {
-    invariant schedule.are_in_order(spells) and give_parts(timed_lines(@lines[..at]), parts)
-    invariant spells.is_empty() == every done in @lines[..at] { done.keyword != "first" }
-    invariant if spells.is_empty() {
-      every done in @lines[..at] { done.keyword == "vehicle" }
-    }
-
-    invariant spells.flat_map(spell => steps_of(spell))
-      == (if spells.is_empty() { [] } else { [first.step()] }) + later_steps(@lines[..at])
-    invariant if spells.last() is some(spell) {
-      timed_lines(@lines[..at]).last()?.ends() == spell.closes()
-    }
+    invariant give_so_far(@lines[..at], first, spells, parts)
 
     if line.keyword == "vehicle" { continue }
     if line.keyword == "first" {
@@ -69,6 +59,7 @@ fn Section.service(self) -> Service {
       parts.push(WrittenPart { line_number: line.number, interval: part.interval, hours })
     }
 
+    // The line and the spells have each gained the same step.
     prove spells.flat_map(each => steps_of(each))
       == before.flat_map(each => steps_of(each)) + [line.step()]
     prove later_steps(@lines[..at + 1]) == later_steps(@lines[..at]) + [line.step()]
