@@ -200,7 +200,7 @@ pub fn Card.expand(self) -> List<Trip> {
 
 // Returns when the departure at this position leaves.
 pub fn Card.leaves(self, at: Size) -> Time {
-  proved require at < @request.departures().size
+  proved require at < @request.transfer.feeder.schedule.departures.size
 
   @request.departures()[at]
 }
