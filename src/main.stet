@@ -51,8 +51,12 @@ fn is_wanted(name: Str, wanted: Text?) -> Bool {
 }
 
 fn read_cards(file: cli.FileOrDash, options: CardOptions) -> List<Card> {
-  read_transfers(file, options.choice)
-    .map(transfer => condense.card_for(Request(transfer, options.max_wait, options.hours)))
+  var cards = List<Card>()
+  for transfer in take read_transfers(file, options.choice) {
+    cards.push(condense.card_for(Request(transfer, options.max_wait, options.hours)))
+  }
+
+  cards
 }
 
 fn run(command: Command) {
